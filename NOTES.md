@@ -1,0 +1,30 @@
+# Notes
+
+## Open questions about the spec
+1. **Does the link deliver in order?** We take it that it does. So two beats that swap places are
+   reported as one dropped and one duplicated, and not as clean.
+2. **What is a received beat that was never sent,** as when a payload is corrupted on the way? The
+   spec allows only matched or duplicated, so it's duplicated, and the beat that was sent is dropped.
+3. **Is it a payload change if valid is withdrawn on the same cycle?** The spec's rule doesn't ask
+   for valid to be high on the later cycle, so such a cycle gets both flags.
+4. **Do the two sides share a clock?** We don't assume so. Beats are matched by payload and order,
+   and a cycle number on one side is never compared with one on the other.
+
+## Rules that must always hold
+1. A beat is listed exactly when valid and ready were both high on one cycle, and it's listed once.
+2. A payload change is flagged exactly when a cycle follows a stall (valid high, ready low) and its
+   payload differs. A withdrawal is flagged exactly when valid is low after a stall.
+3. Every sent beat is matched or dropped, and every received beat is matched or duplicated, never
+   both. A match joins one sent beat to one received beat with the same payload.
+4. My link is called lossless exactly when what was received is what was sent, and it's never blamed
+   for more drops and duplicates than it takes to explain the traces.
+5. An upload that was accepted gets its audit, even if the server crashes, and a finished audit never
+   changes.
+6. Nobody else can see or change my traces and audits, and their backlog doesn't hold mine up.
+7. My open page hears of every audit of mine that finishes.
+
+## Other rules
+- Both sides are checked for payload changes and withdrawals, and each flag names its side.
+- A trace that ends during a stall isn't flagged for it.
+- A beat that's still on its way when the receiver's trace ends is reported as dropped.
+- Among equal beats, the earliest are matched, so it's the later copy that's dropped or duplicated.
