@@ -1,0 +1,53 @@
+// The stored data, and the rules that it follows. Rows are kept in memory, and each change is
+// synced to a log on disk before its response is sent. Traces are files beside that log.
+import server/attachments { File }
+import server/private_rows { Private }
+import server/saved_state { Tx }
+import server/store
+
+const max_audits_per_engineer = 10_000
+
+pub type AuditName = Text where it.size <= 200
+
+pub data Audit { name: AuditName, uploaded_at: Moment, sender: File, receiver: File }
+
+// An audit's owner, and its id.
+pub type AuditKey = (Text, Text)
+
+// Any module can find, count, save and remove a `Private` row, but can only look inside one through
+// access.stet. So a handler that finds the wrong row can't show it.
+pub type State { pub audits: store.Table<AuditKey, Private<Audit>> = store.Table() }
+pub State is store.Tables
+
+pub const database = saved_state.Database<State>.new()
+
+// Deletes a removed member's audits, and so their files. The library calls it as that member.
+pub fn State.remove_member(edit self, edit tx: Tx, _member_id: Str) {
+  State { audits: _ } = self  // A new table won't compile until it's listed here.
+  _ = @audits.remove_range(:under(tx.user_id))
+}
+
+pub State is saved_state.Stored {
+  keeps_members = true
+  keeps_files = true
+
+  // This runs after every change, whichever route or worker made it. If a rule is broken, nothing
+  // is saved.
+  fn rules(before: State, after: State, edit tx: Tx) {
+    State { audits } = after  // A new table won't compile until it's listed here.
+
+    only_own = audits.all_changes(before.audits, ((owner, _), _, _) => owner == tx.user_id)
+    tx.guard_rule("an engineer can change only their own audits", only_own)
+
+    // An audit's owner decides who can read it.
+    true_owner = audits.all_new_values(before.audits, row => row.owner, id => id == tx.user_id)
+    tx.guard_rule("an audit belongs to the engineer who uploaded it", true_owner)
+
+    count = audits.count_under(tx.user_id)
+    tx.guard_rule(
+      "an engineer has at most 10,000 audits",
+      count <= max_audits_per_engineer or count <= before.audits.count_under(tx.user_id),
+      message: "You have too many audits. Delete some first.",
+    )
+  }
+}

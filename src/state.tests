@@ -1,0 +1,50 @@
+// These tests break each rule in `State.rules` on purpose. The routes never do, so nothing else
+// would notice if a rule were weakened or removed.
+import server/attachments { fake_file }
+
+// Returns whether the rules let `user_id` make this edit, starting from a State in which Ann has
+// one audit.
+fn is_allowed(user_id: Str, make_edit: fn(edit State)) -> Bool {
+  var before = State {}
+  add_audit(edit before, "ann", 0)
+  var after = copy before, tx = saved_state.fake_tx(user_id, Moment.epoch())
+  make_edit(edit after)
+  saved_state.run_rules(before, after, edit tx)
+  tx.broken_rule is none
+}
+
+fn new_audit(number: Int) -> Audit {
+  Audit {
+    name: "run {number}",
+    uploaded_at: Moment.epoch(),
+    sender: fake_file(),
+    receiver: fake_file(),
+  }
+}
+
+fn add_audit(edit state: State, owner: Str, number: Int) {
+  state.audits.put((owner, "{number}"), Private(owner, new_audit(number)))
+}
+
+test "an engineer can change only their own audits" {
+  expect is_allowed("ann", state => state.audits.remove(("ann", "0")))
+  expect not is_allowed("bo", state => state.audits.remove(("ann", "0")))
+  expect not is_allowed("bo", state => add_audit(edit state, "ann", 1))
+}
+
+test "an audit belongs to the engineer who uploaded it" {
+  audit = Private("ann", new_audit(1))
+  expect not is_allowed("bo", state => state.audits.insert(("bo", "1"), audit))
+}
+
+test "an engineer has at most 10,000 audits" {
+  expect is_allowed("ann", state => for i in 1..10_000 { add_audit(edit state, "ann", i) })
+  expect not is_allowed("ann", state => for i in 1..10_001 { add_audit(edit state, "ann", i) })
+}
+
+test "a removed member's audits are deleted, and nobody else's are" {
+  var state = State {}, tx = saved_state.fake_tx("ann", Moment.epoch())
+  for owner in ["ann", "bo"] { add_audit(edit state, owner, 0) }
+  state.remove_member(edit tx, "ann")
+  expect state.audits.size() == 1 and state.audits.has(("bo", "0"))
+}
