@@ -3,11 +3,12 @@ import error
 import json { Json }
 import multipart
 import server/attachments
-import server/http { Accepted, Reply, Response, SignedIn }
+import server/http { Accepted, Reply, Request, Response, SignedIn }
 import server/private_rows { Private }
 import server/verbs { Verbs }
 import ./access
 import ./state { Audit, AuditName, database }
+import ./traces
 
 const max_trace_bytes = 16 << 20
 
@@ -28,11 +29,11 @@ fn view(id: Str, audit: Audit) -> AuditView {
   AuditView { id, name: audit.name, uploaded_at: audit.uploaded_at }
 }
 
-fn upload(caller: SignedIn<Text>, form: multipart.Form) -> Response {
+fn upload(caller: SignedIn<Text>, request: Request, form: multipart.Form) -> Response {
   name = error.check_field("name", AuditName.of(form.fields.get("name") else ""), "is too long")
-  traces = [trace_in(form, "sender"), trace_in(form, "receiver")]
+  pair = [trace_in(request, form, "sender"), trace_in(request, form, "receiver")]
   folder = database.upload_folder()
-  attachments.create_many(caller, caller.id, folder, traces, database, (state, tx, files) => {
+  attachments.create_many(caller, caller.id, folder, pair, database, (state, tx, files) => {
     viewer = access.writer_for(tx)
     id = tx.new_id()
     audit = Audit { name, uploaded_at: tx.now, sender: files[0], receiver: files[1] }
@@ -41,11 +42,18 @@ fn upload(caller: SignedIn<Text>, form: multipart.Form) -> Response {
   })
 }
 
-fn trace_in(form: multipart.Form, field: Literal) -> [u8] {
+// A trace that can't be read is refused now, while the engineer is still there to hear of it.
+fn trace_in(request: Request, form: multipart.Form, field: Literal) -> [u8] {
   file = form.file(field) else fail error.bad_request("the {field} trace is missing")
   if file.content.size > max_trace_bytes {
     fail error.new(413, "the {field} trace is over {max_trace_bytes} bytes")
   }
+
+  request.compute(() => {
+    _ = traces.parse(file.content) catch line {
+      fail error.bad_request("line {line.number} of the {field} trace: {line.problem.reason}")
+    }
+  })
 
   file.content
 }

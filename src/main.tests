@@ -32,6 +32,15 @@ test "an upload needs an engineer, both traces and a short name" with scenarios 
   })
 }
 
+test "a trace that can't be read is refused, with its side and line" with scenarios {
+  with_server(() => {
+    reply = upload(sign_up("ann"), "smoke", one_beat, "1,1,a\n1,1,oops\n")
+    expect reply.status() == 400
+    expect reply.text_at("message") == "line 2 of the receiver trace: the payload must be in hex"
+    expect stored_rows("audits").is_empty()
+  })
+}
+
 // Creates one engineer who has an audit. The next tests find each route by themselves.
 fn set_up_customer(name: Str) -> Customer {
   (owner, spare) = (sign_up(name), log_in(name))

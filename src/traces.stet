@@ -1,0 +1,61 @@
+// Reads one side's trace. It's text with a line for each cycle, such as "1,0,3fa": valid, ready,
+// and the payload in hex.
+
+pub const max_cycles = 250_000
+
+// A payload is in lower case with no prefix or leading zeros, so that equal values are equal texts.
+pub data Cycle { valid: Bool, ready: Bool, payload: Text }
+
+pub table Problem | reason: Literal {
+  bad_fields      | "expected valid,ready,payload"
+  bad_signal      | "valid and ready must each be 0 or 1"
+  bad_payload     | "the payload must be in hex"
+  too_many_cycles | "a trace may have at most 250,000 cycles"
+}
+
+pub data BadLine { number: Int, problem: Problem }
+
+const header = "valid,ready,payload"
+
+// A simulator prints x or z for a digit whose bits are unknown or undriven, as on an idle bus.
+const payload_digits = ascii_set("0123456789abcdefxz")
+
+// A cycle's number is its index in the result.
+pub fn parse(contents: [u8]) -> List<Cycle> {
+  var cycles = List<Cycle>(), number = 0
+  for raw_line in (contents.strip_prefix("\u{feff}") else contents).split('\n') {
+    number += 1
+    line = raw_line.trim()
+    if line.is_empty() or line.starts_with("#") { continue }
+    if cycles.is_empty() and line.replace(" ", "").equals_no_case_ascii(header) { continue }
+    if cycles.size == max_cycles { fail BadLine { number, problem: :too_many_cycles } }
+    cycles.push(parse_cycle(line) catch problem { fail BadLine { number, problem } })
+  }
+
+  cycles
+}
+
+fn parse_cycle(line: [u8]) -> Cycle {
+  if line.count(byte => byte == ',') != 2 { fail Problem.bad_fields }
+  fields = line.split(',').map(field => field.trim())
+  Cycle {
+    valid: parse_signal(fields[0]),
+    ready: parse_signal(fields[1]),
+    payload: parse_payload(fields[2]) else fail Problem.bad_payload,
+  }
+}
+
+fn parse_signal(field: [u8]) -> Bool {
+  if field == "1" { true } else if field == "0" { false } else { fail Problem.bad_signal }
+}
+
+fn parse_payload(field: [u8]) -> Text? {
+  lower = (try field.utf8()).lower_ascii()
+  digits = lower.trim_prefix("0x")
+  if lower.is_empty() or digits.skip(0, payload_digits) < digits.size { return none }
+
+  // A bare "0x" is a byte whose low digit is unknown, and not a prefix.
+  if digits.is_empty() { return "x" }
+  significant = digits[digits.skip(0, "0")..]
+  if significant.is_empty() { "0" } else { significant }
+}

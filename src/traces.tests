@@ -1,0 +1,61 @@
+fn payload_of(field: Str) -> Text { parse("1,1,{field}")[0].payload }
+
+test "each line is a cycle" {
+  expect parse("1,0,a\n0,1,b") == [
+    Cycle { valid: true, ready: false, payload: "a" },
+    Cycle { valid: false, ready: true, payload: "b" },
+  ]
+  expect parse("").is_empty()
+}
+
+test "a header, comments, blank lines, spaces and Windows line ends aren't cycles" {
+  text = "\u{feff}# run 7\r\nValid, Ready, Payload\r\n\r\n 1 , 1 , a \r\n# end\r\n"
+  expect parse(text) == [Cycle { valid: true, ready: true, payload: "a" }]
+}
+
+test "a payload is the same however it's spelled" {
+  expect payload_of(each("a0", "A0", "00a0", "0xa0", "0X00A0")) == "a0"
+  expect payload_of(each("0", "000", "0x0")) == "0"
+  expect payload_of(each("x", "0x", "00X")) == "x"
+  expect payload_of("1zZx") == "1zzx"
+  expect payload_of("f".repeat(256)).size == 256
+}
+
+test "a bad line is refused by its number" {
+  expect parse("# note\n\n{each("1,1", "1,1,a,b", "1 1 a")}") fails BadLine {
+    number: 3,
+    problem: :bad_fields,
+  }
+
+  expect parse(each("2,1,a", "1,x,a", ",1,a", "01,1,a")) fails BadLine {
+    number: 1,
+    problem: :bad_signal,
+  }
+
+  expect parse("1,1,{each("", "g", "-1", "a b", "é")}") fails BadLine {
+    number: 1,
+    problem: :bad_payload,
+  }
+
+  expect parse("1,1,a\nvalid,ready,payload") fails BadLine { number: 2, problem: :bad_signal }
+}
+
+test "a trace has at most 250,000 cycles" {
+  set_time_limit(120s)
+  expect parse("0,0,0\n".repeat(250_001)) fails BadLine {
+    number: 250_001,
+    problem: :too_many_cycles,
+  }
+}
+
+test "a trace reads back as it was written" (rows: List<(Bool, Bool, u64)>) {
+  bit = ["0", "1"]
+  lines = rows.map(((valid, ready, n)) => "{bit[Int(valid)]},{bit[Int(ready)]},{n.hex(16)}")
+  expected = rows.map(((valid, ready, n)) => Cycle { valid, ready, payload: n.hex(1) })
+  expect parse(lines.join("\n")) == expected
+}
+
+test "no bytes make it panic" (contents: List<u8>) {
+  _ = parse(concat(["1,1,", contents])) catch _ { [] }
+  _ = parse(contents) catch _ { [] }
+}
