@@ -1,0 +1,116 @@
+// Matches the beats that were sent with those that were received.
+//
+// A search proposes which payloads got through, and `follow_guide` does the matching. That's proved
+// sound whatever it's told, so a bug in the search could only leave too many beats unmatched.
+import ./handshake { Beat }
+import ./subsequence
+
+// `partner` is the index of the matching beat in the other side's list.
+pub data Match { cycle: Size, payload: Text, partner: Size }
+
+pub type Sent = matched(Match) | dropped(Beat)
+pub type Received = matched(Match) | duplicated(Beat)
+
+pub data Matching { sent: List<Sent>, received: List<Received> }
+
+spec fn is_sent_as(fate: Sent, beat: Beat) -> Bool {
+  match fate {
+    :matched(it) => it.cycle == beat.cycle and it.payload == beat.payload
+    :dropped(it) => it == beat
+  }
+}
+
+spec fn is_received_as(fate: Received, beat: Beat) -> Bool {
+  match fate {
+    :matched(it) => it.cycle == beat.cycle and it.payload == beat.payload
+    :duplicated(it) => it == beat
+  }
+}
+
+// Whether each beat of each side has one fate, in order.
+pub spec fn Matching.accounts_for(self, sent: [Beat], received: [Beat]) -> Bool {
+  @sent.size == sent.size
+    and @received.size == received.size
+    and (every i in 0..sent.size { is_sent_as(@sent[i], sent[i]) })
+    and (every i in 0..received.size { is_received_as(@received[i], received[i]) })
+}
+
+// Whether matched beats come in couples, which name each other and have the same payload.
+pub spec fn Matching.is_one_to_one(self) -> Bool {
+  (every i in 0..@sent.size {
+    if @sent[i] is :matched(it) {
+      it.partner < @received.size
+        and @received[it.partner] is :matched(other)
+        and other.partner == i
+        and other.payload == it.payload
+    }
+  })
+    and (every i in 0..@received.size {
+      if @received[i] is :matched(it) {
+        it.partner < @sent.size and @sent[it.partner] is :matched(other) and other.partner == i
+      }
+    })
+}
+
+// Whether matched beats were received in the order that they were sent.
+pub spec fn Matching.keeps_order(self) -> Bool {
+  every later in 0..@sent.size {
+    every earlier in 0..later {
+      if @sent[earlier] is :matched(a) and @sent[later] is :matched(b) { a.partner < b.partner }
+    }
+  }
+}
+
+pub spec fn Matching.is_lossless(self) -> Bool {
+  (every fate in @sent { fate is :matched(_) })
+    and (every fate in @received { fate is :matched(_) })
+}
+
+pub spec fn same_payloads(sent: [Beat], received: [Beat]) -> Bool {
+  sent.size == received.size and every i in 0..sent.size { sent[i].payload == received[i].payload }
+}
+
+pub fn match_beats(sent: [Beat], received: [Beat]) -> Matching {
+  claim result.accounts_for(sent, received)
+  claim result.is_one_to_one() and result.keeps_order()
+
+  // A good link is never blamed, and a bad one never passes.
+  claim result.is_lossless() == same_payloads(sent, received)
+
+  guide = subsequence.longest_common(sent.map(it => it.payload), received.map(it => it.payload))
+  follow_guide(sent, received, guide)
+}
+
+// Walks both sides, and matches beats whenever their payloads are equal. Where they differ, it
+// keeps whichever has the guide's next payload. So of several equal beats, it matches the earliest.
+fn follow_guide(sent: [Beat], received: [Beat], guide: [Text]) -> Matching {
+  claim result.accounts_for(sent, received)
+  claim result.is_one_to_one() and result.keeps_order()
+  claim result.is_lossless() == same_payloads(sent, received)
+
+  var done = Matching { sent: [], received: [] }, matches = 0
+  while done.sent.size < sent.size or done.received.size < received.size {
+    invariant done.sent.size <= sent.size and done.received.size <= received.size
+    invariant done.accounts_for(sent[..done.sent.size], received[..done.received.size])
+    invariant done.is_one_to_one() and done.keeps_order()
+    invariant if done.is_lossless() {
+      same_payloads(sent[..done.sent.size], received[..done.received.size])
+    }
+
+    invariant if same_payloads(sent, received) { done.is_lossless() }
+
+    (s, r) = (done.sent.size, done.received.size)
+    if s < sent.size and r < received.size and sent[s].payload == received[r].payload {
+      payload = sent[s].payload
+      done.sent.push(:matched(Match { cycle: sent[s].cycle, payload, partner: r }))
+      done.received.push(:matched(Match { cycle: received[r].cycle, payload, partner: s }))
+      matches += 1
+    } else if s < sent.size and (r == received.size or guide.get(matches) != sent[s].payload) {
+      done.sent.push(:dropped(sent[s]))
+    } else {
+      done.received.push(:duplicated(received[r]))
+    }
+  }
+
+  done
+}
