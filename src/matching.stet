@@ -2,6 +2,7 @@
 //
 // A search proposes which payloads got through, and `follow_guide` does the matching. That's proved
 // sound whatever it's told, so a bug in the search could only leave too many beats unmatched.
+import json { Json }
 import ./handshake { Beat }
 import ./subsequence
 
@@ -10,6 +11,8 @@ pub data Match { cycle: Size, payload: Text, partner: Size }
 
 pub type Sent = matched(Match) | dropped(Beat)
 pub type Received = matched(Match) | duplicated(Beat)
+pub Sent is Json { tag = :member("status") }
+pub Received is Json { tag = :member("status") }
 
 pub data Matching { sent: List<Sent>, received: List<Received> }
 
@@ -45,6 +48,7 @@ pub spec fn Matching.is_one_to_one(self) -> Bool {
         and other.payload == it.payload
     }
   })
+    and @sent.count(fate => fate is :matched(_)) == @received.count(fate => fate is :matched(_))
     and (every i in 0..@received.size {
       if @received[i] is :matched(it) {
         it.partner < @sent.size and @sent[it.partner] is :matched(other) and other.partner == i
