@@ -19,6 +19,12 @@ pub fn add_routes(edit router: http.Router<Text>) {
   router.with(http.Options { max_body: max_upload_bytes, time_limit: 10m, cpu: 2s }, group => {
     group.write("POST /audits", upload)
   })
+
+  router.read("GET /audits", list)
+  router.read("GET /audits/:id", show)
+  router.stream("GET /audits/:id/sender", send_sender_trace)
+  router.stream("GET /audits/:id/receiver", send_receiver_trace)
+  router.write("DELETE /audits/:id", delete)
 }
 
 // Responses have their own type, so that a field added to the stored Audit isn't sent to clients by
@@ -56,4 +62,51 @@ fn trace_in(request: Request, form: multipart.Form, field: Literal) -> [u8] {
   })
 
   file.content
+}
+
+type PageSize = Int where 1 <= it <= 200
+data Wanted is http.Query { from: Text = "", limit: PageSize = 50 }
+
+data AuditList { audits: List<AuditView>, next: Text? }
+AuditList is Json { writes_null = true }
+
+// The newest comes first.
+fn list(caller: SignedIn<Text>, request: Request, wanted: Wanted) -> AuditList {
+  database.read(request, state => {
+    viewer = access.viewer_for(caller)
+    rows = state.audits.all().under(viewer.engineer()).reversed()
+    page = rows.page(wanted.from, wanted.limit, ((_, id), stored) => {
+      view(id, try access.read_audit(viewer, stored))
+    })
+
+    AuditList { audits: page.items, next: page.next }
+  })
+}
+
+fn find(caller: SignedIn<Text>, request: Request, id: Str) -> Audit {
+  database.read(request, state => access.audit(state, access.viewer_for(caller), id))
+}
+
+fn show(caller: SignedIn<Text>, request: Request, id: Str) -> AuditView {
+  view(id, find(caller, request, id))
+}
+
+fn send_sender_trace(caller: SignedIn<Text>, edit out: http.Stream, request: Request, id: Str) {
+  file = find(caller, request, id).sender
+  attachments.send(request, database.upload_folder(), file, "text/csv", "sender.csv", edit out)
+}
+
+fn send_receiver_trace(caller: SignedIn<Text>, edit out: http.Stream, request: Request, id: Str) {
+  file = find(caller, request, id).receiver
+  attachments.send(request, database.upload_folder(), file, "text/csv", "receiver.csv", edit out)
+}
+
+// An audit's files go with its row.
+fn delete(caller: SignedIn<Text>, request: Request, id: Str) -> Response {
+  database.write(request, caller, (state, tx) => {
+    viewer = access.writer_for(tx)
+    _ = access.audit(state, viewer, id)  // This fails unless the viewer has such an audit.
+    state.audits.remove(viewer.key(id))
+    http.empty(204)
+  })
 }

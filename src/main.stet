@@ -19,7 +19,7 @@ import ./state { database }
 // - It trusts sign-in, and doesn't cover another program that opens the same data.
 // - It doesn't follow an audit's contents once they've been read. Nor does it hide keys, counts or
 //   what's in an index, and `==` can confirm an exact guess.
-claim never uses private_rows.read_as except [access.writer_for]
+claim never uses private_rows.read_as except [access.viewer_for, access.writer_for]
 
 fn add_routes(edit router: http.Router<Text>) {
   accounts.add_routes(edit router)

@@ -1,7 +1,11 @@
 // These tests run the real server on a simulated network, disk and clock.
+import tasks
 import server/access_test { Customer }
 import server/request_search
-import server/scenarios { anonymous, count_files_containing, day, kill, start, stored_rows, wait }
+import server/scenarios {
+  anonymous, becomes_true, count_files_containing, day, kill, start, stored_rows, wait,
+}
+import server/two_worlds
 import ./clients { log_in, post_form, sign_up, upload }
 
 fn with_server(scenario: fn()) { scenarios.run(main, scenario) }
@@ -10,13 +14,47 @@ const one_beat = "1,1,a\n"
 
 test "an upload is stored, and survives a crash" with scenarios {
   with_server(() => {
-    reply = upload(sign_up("ann"), "smoke", "1,1,5e4d\n", "1,1,4ec5\n")
-    expect reply.status() == 202 and reply.text_at("name") == "smoke"
+    ann = sign_up("ann")
+    reply = upload(ann, "smoke", "1,1,5e4d\n", "1,1,4ec5\n")
+    expect reply.status() == 202
 
     kill()
     start([])
-    expect stored_rows("audits").size == 1
-    expect count_files_containing("1,1,5e4d") == 1 and count_files_containing("1,1,4ec5") == 1
+    path = "/audits/{reply.text_at("id")}"
+    expect ann.get(path).text_at("name") == "smoke"
+    expect ann.get("{path}/sender").body == "1,1,5e4d\n"
+    expect ann.get("{path}/receiver").body == "1,1,4ec5\n"
+  })
+}
+
+test "audits are listed in pages, newest first" with scenarios {
+  with_server(() => {
+    ann = sign_up("ann")
+    for name in ["a", "b", "c"] { _ = upload(ann, name, one_beat, one_beat) }
+    first = ann.get("/audits?limit=2")
+    expect first.text_at("audits.0.name") == "c" and first.text_at("audits.1.name") == "b"
+
+    second = ann.get("/audits?limit=2&from={first.text_at("next")}")
+    expect second.text_at("audits.0.name") == "a" and second.json_at("next") == "null"
+  })
+}
+
+test "deleting an audit, or its owner's account, deletes its files" with scenarios {
+  with_server(() => {
+    ann = sign_up("ann")
+    id = upload(ann, "smoke", "1,1,5e4d\n", "1,1,5e4d\n").text_at("id")
+    expect count_files_containing("1,1,5e4d") > 0
+    expect ann.delete(each("/audits/{id}", "/me")).status() == 204
+    expect becomes_true(1m, () => count_files_containing("1,1,5e4d") == 0)
+  })
+}
+
+test "when two requests delete the same audit, only one succeeds" with scenarios {
+  with_server(() => {
+    ann = sign_up("ann")
+    path = "/audits/{upload(ann, "smoke", one_beat, one_beat).text_at("id")}"
+    statuses = simulate(only: [], () => tasks.map_index(2, _ => ann.delete(path).status()))
+    expect statuses.has(204) and statuses.has(404)
   })
 }
 
@@ -57,6 +95,19 @@ test "each route keeps engineers apart" with scenarios {
 // a panic or gets a 500.
 test "no sequence of requests breaks a rule" (seed: request_search.Seed) with scenarios {
   request_search.run(with_server, seed, set_up_customer)
+}
+
+// This runs in two worlds, and Ann uploads her pair in only one. Then Bo and a guest try every
+// route, and the test fails if they're sent anything different.
+test "nobody else can tell that Ann has an audit" with scenarios {
+  two_worlds.run(with_server, worlds => {
+    (ann, bo) = (set_up_customer("ann").people[0], set_up_customer("bo").people[0])
+    _ = worlds.secretly(
+      owner: ann,
+      outsiders: [bo, anonymous()],
+      () => upload(ann, "secret", one_beat, one_beat),
+    )
+  })
 }
 
 test "an old session needs the password to delete the account" with scenarios {
