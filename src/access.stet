@@ -3,7 +3,7 @@
 import error
 import server/http
 import server/private_rows { Private, Reader }
-import server/saved_state { Tx }
+import server/saved_state { Operator, Tx }
 import ./state { Audit, AuditKey, State }
 
 // Who is asking. The field is private, so that handlers can't read a row themselves.
@@ -38,4 +38,12 @@ pub fn read_audit(viewer: Viewer, stored: Private<Audit>) -> Audit? {
 pub fn audit(state: State, viewer: Viewer, id: Str) -> Audit {
   stored = error.found(state.audits.get(viewer.key(id)))
   error.found(read_audit(viewer, stored))
+}
+
+// A worker may read anyone's audit, but only until it's finished. No route has an Operator.
+pub fn queued_audit(state: State, _operator: Operator, key: AuditKey) -> Audit? {
+  claim if result is some(found) { found.status is :queued }
+
+  found = try (try state.audits.get(key)).read(private_rows.read_as(key.0))
+  if found.status is :queued { found } else { none }
 }

@@ -7,6 +7,7 @@ import server/http { Accepted, Reply, Request, Response, SignedIn }
 import server/private_rows { Private }
 import server/verbs { Verbs }
 import ./access
+import ./reports { Summary }
 import ./state { Audit, AuditName, database }
 import ./traces
 
@@ -24,15 +25,30 @@ pub fn add_routes(edit router: http.Router<Text>) {
   router.read("GET /audits/:id", show)
   router.stream("GET /audits/:id/sender", send_sender_trace)
   router.stream("GET /audits/:id/receiver", send_receiver_trace)
+  router.stream("GET /audits/:id/report", send_report)
   router.write("DELETE /audits/:id", delete)
 }
 
 // Responses have their own type, so that a field added to the stored Audit isn't sent to clients by
 // accident.
-data AuditView is Json { id: Text, name: Text, uploaded_at: Moment }
+data AuditView is Json {
+  id: Text,
+  name: Text,
+  uploaded_at: Moment,
+  status: StatusName,
+  summary: Summary?,
+}
+
+type StatusName = queued | done | failed
 
 fn view(id: Str, audit: Audit) -> AuditView {
-  AuditView { id, name: audit.name, uploaded_at: audit.uploaded_at }
+  (status, summary): (StatusName, Summary?) = match audit.status {
+    :queued => (:queued, none)
+    :done(summary, _) => (:done, summary)
+    :failed => (:failed, none)
+  }
+
+  AuditView { id, name: audit.name, uploaded_at: audit.uploaded_at, status, summary }
 }
 
 fn upload(caller: SignedIn<Text>, request: Request, form: multipart.Form) -> Response {
@@ -99,6 +115,13 @@ fn send_sender_trace(caller: SignedIn<Text>, edit out: http.Stream, request: Req
 fn send_receiver_trace(caller: SignedIn<Text>, edit out: http.Stream, request: Request, id: Str) {
   file = find(caller, request, id).receiver
   attachments.send(request, database.upload_folder(), file, "text/csv", "receiver.csv", edit out)
+}
+
+fn send_report(caller: SignedIn<Text>, edit out: http.Stream, request: Request, id: Str) {
+  :done(_, file) = find(caller, request, id).status
+    else fail error.conflict("only an audit that's done has a report", code: "no_report")
+  folder = database.upload_folder()
+  attachments.send(request, folder, file, "application/json", "report.json", edit out)
 }
 
 // An audit's files go with its row.

@@ -1,6 +1,6 @@
 // What the scenes use to play an engineer.
 import multipart
-import server/scenarios { Reply, TestClient, anonymous, as_user }
+import server/scenarios { Reply, TestClient, anonymous, as_user, becomes_true }
 
 pub fn sign_up(name: Str) -> TestClient { enter("/join", name) }
 
@@ -11,7 +11,7 @@ fn enter(path: Str, name: Str) -> TestClient {
 }
 
 pub fn post_form(client: TestClient, parts: [multipart.Part]) -> Reply {
-  form = multipart.encode(parts)
+  form = multipart.encode(parts) catch _ { panic("a test built a bad form") }
   client.with_header("content-type", form.content_type)
     .call_with_bytes("POST", "/audits", form.body)
 }
@@ -23,3 +23,10 @@ pub fn upload(client: TestClient, name: Str, sender: Str, receiver: Str) -> Repl
     :file("receiver", "rx.csv", "text/csv", receiver),
   ])
 }
+
+// Whether the audit at this path is done within a minute.
+pub fn gets_done(client: TestClient, path: Str) -> Bool {
+  becomes_true(1m, () => client.get(path).text_at("status") == "done")
+}
+
+pub fn path_of(uploaded: Reply) -> Text { "/audits/{uploaded.text_at("id")}" }

@@ -13,17 +13,23 @@ import ./access
 import ./accounts
 import ./audits
 import ./state { database }
+import ./workers
 
 // A saved audit can only be read for its owner, once they've signed in or in a change that's made
-// for them. That takes this claim and those in src/access.stet.
+// for them, or by a worker while it's queued. That takes this claim and those in src/access.stet.
 // - It trusts sign-in, and doesn't cover another program that opens the same data.
 // - It doesn't follow an audit's contents once they've been read. Nor does it hide keys, counts or
 //   what's in an index, and `==` can confirm an exact guess.
-claim never uses private_rows.read_as except [access.viewer_for, access.writer_for]
+claim never uses private_rows.read_as except [
+  access.viewer_for,
+  access.writer_for,
+  access.queued_audit,
+]
 
 fn add_routes(edit router: http.Router<Text>) {
   accounts.add_routes(edit router)
   audits.add_routes(edit router)
+  workers.add_background_work(edit router)
   router.health("/healthz", () => true)
 }
 

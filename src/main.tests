@@ -6,7 +6,7 @@ import server/scenarios {
   anonymous, becomes_true, count_files_containing, day, kill, start, stored_rows, wait,
 }
 import server/two_worlds
-import ./clients { log_in, post_form, sign_up, upload }
+import ./clients { gets_done, log_in, path_of, post_form, sign_up, upload }
 
 fn with_server(scenario: fn()) { scenarios.run(main, scenario) }
 
@@ -20,10 +20,27 @@ test "an upload is stored, and survives a crash" with scenarios {
 
     kill()
     start([])
-    path = "/audits/{reply.text_at("id")}"
+    path = path_of(reply)
     expect ann.get(path).text_at("name") == "smoke"
     expect ann.get("{path}/sender").body == "1,1,5e4d\n"
     expect ann.get("{path}/receiver").body == "1,1,4ec5\n"
+  })
+}
+
+test "an upload is queued, and then gets a summary and a report" with scenarios {
+  with_server(() => {
+    ann = sign_up("ann")
+    reply = upload(ann, "smoke", "1,0,a\n1,1,b\n1,1,c\n", "0,1,x\n1,1,b\n")
+    expect reply.text_at("status") == "queued"
+
+    path = path_of(reply)
+    expect gets_done(ann, path)
+    audit = ann.get(path)
+    expect audit.int_at("summary.dropped") == 1 and audit.int_at("summary.payload_changes") == 1
+
+    report = ann.get("{path}/report")
+    expect report.json_at("summary") == audit.json_at("summary")
+    expect report.json_at("beats.sent.1") == `{"status":"dropped","cycle":2,"payload":"c"}`
   })
 }
 
@@ -52,7 +69,7 @@ test "deleting an audit, or its owner's account, deletes its files" with scenari
 test "when two requests delete the same audit, only one succeeds" with scenarios {
   with_server(() => {
     ann = sign_up("ann")
-    path = "/audits/{upload(ann, "smoke", one_beat, one_beat).text_at("id")}"
+    path = path_of(upload(ann, "smoke", one_beat, one_beat))
     statuses = simulate(only: [], () => tasks.map_index(2, _ => ann.delete(path).status()))
     expect statuses.has(204) and statuses.has(404)
   })
@@ -82,7 +99,8 @@ test "a trace that can't be read is refused, with its side and line" with scenar
 // Creates one engineer who has an audit. The next tests find each route by themselves.
 fn set_up_customer(name: Str) -> Customer {
   (owner, spare) = (sign_up(name), log_in(name))
-  expect upload(owner, "{name}'s run", "# {name}\n{one_beat}", "# {name}\n").status() == 202
+  uploaded = upload(owner, "{name}'s run", "# {name}\n{one_beat}", "# {name}\n")
+  expect gets_done(owner, path_of(uploaded))
   Customer { people: [owner], leavers: [(spare, spare.new_request("POST", "/logout", ""))] }
 }
 

@@ -4,22 +4,50 @@ import server/attachments { File }
 import server/private_rows { Private }
 import server/saved_state { Tx }
 import server/store
+import ./access
+import ./reports { Summary }
 
 const max_audits_per_engineer = 10_000
 
 pub type AuditName = Text where it.size <= 200
 
-pub data Audit { name: AuditName, uploaded_at: Moment, sender: File, receiver: File }
+// An audit is `queued` until it ends, whether or not a worker has begun it. `report` is a
+// reports.Report in JSON.
+pub type Status = queued | done(summary: Summary, report: File) | failed
+
+pub data Audit {
+  name: AuditName,
+  uploaded_at: Moment,
+  sender: File,
+  receiver: File,
+  status: Status = :queued,
+}
 
 // An audit's owner, and its id.
 pub type AuditKey = (Text, Text)
 
+pub data AuditIndexes { queued: store.Index<Text> }
+
+pub AuditIndexes is store.Indexes<AuditKey, Private<Audit>> {
+  fn add_keys(edit self, key: AuditKey, stored: Private<Audit>) {
+    if stored.read_for_index(@queued).status is :queued { @queued.add(key.1) }
+  }
+}
+
 // Any module can find, count, save and remove a `Private` row, but can only look inside one through
 // access.stet. So a handler that finds the wrong row can't show it.
-pub type State { pub audits: store.Table<AuditKey, Private<Audit>> = store.Table() }
+pub type State {
+  pub audits: store.Table<AuditKey, Private<Audit>, store.InMemory, AuditIndexes> = store.Table(),
+}
+
 pub State is store.Tables
 
 pub const database = saved_state.Database<State>.new()
+
+// Returns the first queued audit that was uploaded after the one with this id, whoever owns it.
+pub fn State.next_queued(self, id: Str) -> AuditKey? {
+  @audits.all_by(it => it.queued).after(id).limit(1).keys().first()
+}
 
 // Deletes a removed member's audits, and so their files. The library calls it as that member.
 pub fn State.remove_member(edit self, edit tx: Tx, _member_id: Str) {
@@ -42,6 +70,15 @@ pub State is saved_state.Stored {
     // An audit's owner decides who can read it.
     true_owner = audits.all_new_values(before.audits, row => row.owner, id => id == tx.user_id)
     tx.guard_rule("an audit belongs to the engineer who uploaded it", true_owner)
+
+    writer = access.writer_for(tx)
+    only_finished = audits.all_changes(before.audits, (_, old_row, new_row) => {
+      was = access.read_audit(writer, old_row else return true) else return false
+      now = access.read_audit(writer, new_row else return true) else return false
+      was == now or was == Audit { ..now, status: :queued }
+    })
+
+    tx.guard_rule("the only edit to an audit is to finish it", only_finished)
 
     count = audits.count_under(tx.user_id)
     tx.guard_rule(

@@ -37,6 +37,26 @@ test "an audit belongs to the engineer who uploaded it" {
   expect not is_allowed("bo", state => state.audits.insert(("bo", "1"), audit))
 }
 
+test "the only edit to an audit is to finish it" {
+  (queued, failed) = (new_audit(0), Audit { ..new_audit(0), status: :failed })
+  expect may_edit(queued, failed)
+  expect not may_edit(failed, queued)
+  expect not may_edit(queued, Audit { ..failed, sender: fake_file("1,1,a") })
+
+  done = Audit { ..queued, status: :done(reports.audit([], []).summary, fake_file()) }
+  expect may_edit(queued, done)
+  expect not may_edit(done, failed)
+}
+
+fn may_edit(was: Audit, now: Audit) -> Bool {
+  var before = State {}
+  before.audits.put(("ann", "0"), Private("ann", was))
+  var after = copy before, tx = saved_state.fake_tx("ann", Moment.epoch())
+  after.audits.put(("ann", "0"), Private("ann", now))
+  saved_state.run_rules(before, after, edit tx)
+  tx.broken_rule is none
+}
+
 test "an engineer has at most 10,000 audits" {
   expect is_allowed("ann", state => for i in 1..10_000 { add_audit(edit state, "ann", i) })
   expect not is_allowed("ann", state => for i in 1..10_001 { add_audit(edit state, "ann", i) })

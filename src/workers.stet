@@ -1,0 +1,138 @@
+// Runs audits in the background.
+//
+// The store says which audits are queued, and one task hands each of those to the work queue, in
+// the order they were uploaded. The work queue is only in memory, so a restart just hands them over
+// again.
+import cores
+import error
+import json
+import runtime
+import streams
+import tasks
+import server/attachments { File }
+import server/blobs
+import server/http
+import server/private_rows { Private }
+import server/rules
+import server/saved_state { Operator, Tx }
+import server/work_queue
+import ./access
+import ./reports { Summary }
+import ./state { Audit, AuditKey, State, Status, database }
+import ./traces { Cycle }
+
+const worker_count = 4
+const retry_wait = 10s
+
+// The largest pair takes a few seconds.
+const audit_limits = tasks.Limits { cpu: :total(2m) }
+
+// An audit is in the queue at most once, so the store fills up before this does.
+const queue_capacity = 1 << 40
+
+locked port Waiting = work_queue.Queue<AuditKey, ()>
+
+pub fn add_background_work(edit router: http.Router<Text>) {
+  database.background(edit router, operator => {
+    with Waiting = work_queue.new(queue_capacity) {
+      _ = tasks.all(
+        () => hand_over_queued(),
+        () => tasks.each_index(worker_count, _ => {
+          work_queue.worker(Waiting, key => work_on(operator, key))
+        }),
+      )
+    }
+  })
+}
+
+// Each engineer is a tenant of the work queue, which gives its tenants turns.
+fn hand_over_queued() {
+  var last_id = "", tenants = Map<Text, Int>()
+  while tasks.yield_now() {
+    news = database.watch(state => state.next_queued(last_id) is not none)
+    if not news.key.wait_until(() => news.is_due()) { return }
+
+    key = database.state().next_queued(last_id) else continue
+    (engineer, id) = key
+    next_tenant = tenants.size + 1
+    runtime.set_tenant(tenants.get_or_insert(engineer, next_tenant))
+    work_queue.add(Waiting, key)
+    last_id = id
+  }
+}
+
+// An audit that can't be finished now, as when the disk is full, goes to the back of the queue.
+fn work_on(operator: Operator, key: AuditKey) {
+  finish(operator, key) catch e {
+    Log.line("audit {key.1} will be tried again: {e}")
+    if tasks.sleep(retry_wait) is :woke { work_queue.add(Waiting, key) }
+  }
+}
+
+fn finish(operator: Operator, key: AuditKey) {
+  tasks.isolated(
+    limits: audit_limits,
+    () => run_audit(operator, key),
+  ) catch tasks.StopReport(stop) {
+    match stop.reason {
+      :memory | :canceled | :shutdown => fail error.other("it was stopped: {stop.reason}")
+
+      // The same traces would stop it again.
+      :panic | :cpu => database.change(rules.no_caller(), (state, tx) => {
+        tx.log_after_commit("audit {key.1} failed: {stop.reason}")
+        save_status(edit state, edit tx, operator, key, :failed)
+      })
+    }
+  }
+}
+
+fn run_audit(operator: Operator, key: AuditKey) {
+  // It may have been deleted while it waited, or finished by a try whose save seemed to fail.
+  audit = access.queued_audit(database.state(), operator, key) else return
+  (sender, receiver) = (read_file(audit.sender), read_file(audit.receiver))
+  written = cores.compute(() => Frozen.of(write_report(sender, receiver)))
+    else fail error.unavailable("it was canceled")
+
+  var sent: Size = 0
+  attachments.create(
+    rules.no_caller(),
+    key.0,
+    database.upload_folder(),
+    written.json.size,
+    () => streams.next_from(written.json, edit sent),
+    database,
+    (state, tx, report) => {
+      save_status(edit state, edit tx, operator, key, :done(summary: written.summary, report))
+    },
+  )
+}
+
+fn read_file(file: File) -> List<u8> {
+  var contents = List<u8>()
+  blobs.read(
+    database.upload_folder(),
+    file.blob,
+    0,
+    file.blob.size,
+    chunk => contents.extend(chunk),
+  )
+  contents
+}
+
+data WrittenReport { summary: Summary, json: Text }
+
+fn write_report(sender: [u8], receiver: [u8]) -> WrittenReport {
+  report = reports.audit(parse_stored(sender), parse_stored(receiver))
+  WrittenReport { summary: report.summary, json: json.encode(report) }
+}
+
+fn parse_stored(contents: [u8]) -> List<Cycle> {
+  traces.parse(contents) catch _ { panic("a trace was checked before it was stored") }
+}
+
+// Does nothing unless the audit is still there, and still queued.
+fn save_status(edit state: State, edit tx: Tx, operator: Operator, key: AuditKey, status: Status) {
+  tx.act_for(operator, key.0)
+  audit = access.queued_audit(state, operator, key) else return
+  state.audits.put(key, Private(tx.user_id, Audit { ..audit, status }))
+}
