@@ -1,4 +1,5 @@
 // These tests run the real server on a simulated network, disk and clock.
+import codec
 import tasks
 import server/access_test { Customer }
 import server/request_search
@@ -99,7 +100,8 @@ test "a trace that can't be read is refused, with its side and line" with scenar
 // Creates one engineer who has an audit. The next tests find each route by themselves.
 fn set_up_customer(name: Str) -> Customer {
   (owner, spare) = (sign_up(name), log_in(name))
-  uploaded = upload(owner, "{name}'s run", "# {name}\n{one_beat}", "# {name}\n")
+  uploaded =
+    upload(owner, "{name}'s run", "# {name}\n1,1,{codec.hex(name.repeat(4))}\n", "# {name}\n")
   expect gets_done(owner, path_of(uploaded))
   Customer { people: [owner], leavers: [(spare, spare.new_request("POST", "/logout", ""))] }
 }

@@ -69,27 +69,31 @@ fn work_on(operator: Operator, key: AuditKey) {
   }
 }
 
+// Gives up only where another try would end the same way.
 fn finish(operator: Operator, key: AuditKey) {
-  tasks.isolated(
-    limits: audit_limits,
-    () => run_audit(operator, key),
-  ) catch tasks.StopReport(stop) {
-    match stop.reason {
-      :memory | :canceled | :shutdown => fail error.other("it was stopped: {stop.reason}")
-
-      // The same traces would stop it again.
-      :panic | :cpu => database.change(rules.no_caller(), (state, tx) => {
-        tx.log_after_commit("audit {key.1} failed: {stop.reason}")
-        save_status(edit state, edit tx, operator, key, :failed)
-      })
+  tasks.isolated(limits: audit_limits, () => run_audit(operator, key)) catch e {
+    match e {
+      LostTrace(_) => give_up(operator, key, "a stored trace is damaged or missing")
+      tasks.StopReport(stop) => match stop.reason {
+        :panic | :cpu => give_up(operator, key, "it was stopped: {stop.reason}")
+        :memory | :canceled | :shutdown => fail error.other("it was stopped: {stop.reason}")
+      }
+      error.Error(other) => fail other
     }
   }
+}
+
+fn give_up(operator: Operator, key: AuditKey, reason: LogLine) {
+  Log.line("audit {key.1} can't be done: {reason}")
+  database.change(rules.no_caller(), (state, tx) => {
+    save_status(edit state, edit tx, operator, key, :failed)
+  })
 }
 
 fn run_audit(operator: Operator, key: AuditKey) {
   // It may have been deleted while it waited, or finished by a try whose save seemed to fail.
   audit = access.queued_audit(database.state(), operator, key) else return
-  (sender, receiver) = (read_file(audit.sender), read_file(audit.receiver))
+  (sender, receiver) = (read_trace(audit.sender), read_trace(audit.receiver))
   written = cores.compute(() => Frozen.of(write_report(sender, receiver)))
     else fail error.unavailable("it was canceled")
 
@@ -107,15 +111,16 @@ fn run_audit(operator: Operator, key: AuditKey) {
   )
 }
 
-fn read_file(file: File) -> List<u8> {
+data LostTrace {}
+
+fn read_trace(file: File) -> List<u8> {
   var contents = List<u8>()
-  blobs.read(
-    database.upload_folder(),
-    file.blob,
-    0,
-    file.blob.size,
-    chunk => contents.extend(chunk),
-  )
+  folder = database.upload_folder()
+  blobs.read(folder, file.blob, 0, file.blob.size, chunk => contents.extend(chunk)) catch e {
+    if e.cause is :damaged | :missing { fail LostTrace {} }
+    fail e
+  }
+
   contents
 }
 

@@ -1,0 +1,106 @@
+// Scenes about the workers: their turns, and what they do when something fails.
+import tasks
+import server/scenarios {
+  TestClient, becomes_true, kill, remove_file, set_disk_fault, start, stored_rows, wait, write_file,
+}
+import ./clients { gets_done, path_of, sign_up, upload }
+import ./main
+
+fn with_server(scenario: fn()) { scenarios.run(main.main, scenario) }
+
+// Uploads a pair in which one of two beats is dropped.
+fn upload_lossy(client: TestClient, name: Str) -> scenarios.Reply {
+  upload(client, name, "1,1,a\n1,1,b\n", "1,1,a\n")
+}
+
+fn count_with_status(client: TestClient, status: Str) -> Int {
+  client.get("/audits?limit=200").body.count("\"status\":\"{status}\"")
+}
+
+test "one engineer's backlog doesn't hold up another, even after a restart" with scenarios {
+  with_server(() => {
+    (ann, bo) = (sign_up("ann"), sign_up("bo"))
+    set_disk_fault(:slow(200ms))  // So that an audit takes time.
+    _ = tasks.map_index(80, i => upload_lossy(ann, "run {i}"))
+    path = path_of(upload_lossy(bo, "urgent"))
+    if each(false, true) {
+      kill()
+      start([])
+    }
+
+    expect gets_done(bo, path)
+    expect count_with_status(ann, "queued") >= 40
+
+    set_disk_fault(:ok)
+    expect becomes_true(1m, () => count_with_status(ann, "done") == 80)
+  })
+}
+
+// This runs many times, each with a different crash, power loss or disk fault inside `simulate`.
+test "whatever fails, an upload that was accepted gets its report" with scenarios {
+  set_time_limit(5m)
+  with_server(() => {
+    engineers = [sign_up("ann"), sign_up("bo")]
+    replies = simulate(() => {
+      sent = tasks.map(engineers, engineer => upload_lossy(engineer, "smoke"))
+      wait(1s)
+      sent
+    })
+
+    for at, reply in replies {
+      if reply.end is not :status(202) { continue }
+      expect gets_done(engineers[at], path_of(reply))
+      expect engineers[at].get("{path_of(reply)}/report").int_at("summary.dropped") == 1
+    }
+  })
+}
+
+test "an audit waits out a full disk, and has no report meanwhile" with scenarios {
+  with_server(() => {
+    ann = sign_up("ann")
+    set_disk_fault(:slow(1s))
+    path = path_of(upload_lossy(ann, "smoke"))
+    set_disk_fault(:full)
+    wait(1m)
+    expect ann.get(path).text_at("status") == "queued"
+    expect ann.get("{path}/report").status() == 409
+
+    set_disk_fault(:ok)
+    expect gets_done(ann, path)
+  })
+}
+
+test "an audit that's deleted while it runs doesn't come back" with scenarios {
+  with_server(() => {
+    ann = sign_up("ann")
+    set_disk_fault(:slow(1s))
+    path = path_of(upload_lossy(ann, "smoke"))
+    expect ann.delete(path).status() == 204
+    set_disk_fault(:ok)
+    wait(1m)
+    expect ann.get(path).status() == 404
+    expect stored_rows("audits").is_empty() and held_files().is_empty()
+  })
+}
+
+// Returns the paths of the files that the store keeps. A key is a file's name, a dot and its size.
+fn held_files() -> List<Text> {
+  stored_rows("kit_files").map(row => "data/blobs/{row.key.trim_chars("\"").cut('.').0}")
+}
+
+test "an audit whose trace is damaged or lost fails, and the workers go on" with scenarios {
+  with_server(() => {
+    ann = sign_up("ann")
+    set_disk_fault(:slow(1s))
+    path = path_of(upload(ann, "smoke", "1,1,a\n", "1,1,b\n"))
+    kill()
+    set_disk_fault(:ok)
+    file = held_files()[0]
+    if each(true, false) { write_file(file, "1,1,c\n") } else { remove_file(file) }
+    start([])
+
+    expect becomes_true(1m, () => ann.get(path).text_at("status") == "failed")
+    expect ann.get("{path}/report").status() == 409
+    expect gets_done(ann, path_of(upload_lossy(ann, "next")))
+  })
+}
