@@ -57,8 +57,14 @@ fn upload(caller: SignedIn<Text>, request: Request, form: multipart.Form) -> Res
   folder = database.upload_folder()
   attachments.create_many(caller, caller.id, folder, pair, database, (state, tx, files) => {
     viewer = access.writer_for(tx)
-    id = tx.new_id()
     audit = Audit { name, uploaded_at: tx.now, sender: files[0], receiver: files[1] }
+
+    // A client that got no reply can safely send its upload again.
+    if state.audits.find(it => it.upload, audit.upload_key(tx.user_id)) is some(((_, id), _)) {
+      return http.json_of(200, view(id, access.audit(state, viewer, id)))
+    }
+
+    id = tx.new_id()
     state.audits.insert(viewer.key(id), Private(tx.user_id, audit))
     Accepted(view(id, audit)).respond()
   })

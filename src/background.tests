@@ -52,6 +52,12 @@ test "whatever fails, an upload that was accepted gets its report" with scenario
       expect gets_done(engineers[at], path_of(reply))
       expect engineers[at].get("{path_of(reply)}/report").int_at("summary.dropped") == 1
     }
+
+    // A client that got no reply can't tell if its upload was saved, so it tries again.
+    for engineer in engineers {
+      expect gets_done(engineer, path_of(upload_lossy(engineer, "smoke")))
+      expect engineer.get("/audits").int_at("audits.size") == 1
+    }
   })
 }
 
@@ -88,7 +94,7 @@ fn held_files() -> List<Text> {
   stored_rows("kit_files").map(row => "data/blobs/{row.key.trim_chars("\"").cut('.').0}")
 }
 
-test "an audit whose trace is damaged or lost fails, and the workers go on" with scenarios {
+test "an audit whose trace is damaged or lost fails, and can be uploaded again" with scenarios {
   with_server(() => {
     ann = sign_up("ann")
     set_disk_fault(:slow(1s))
@@ -101,6 +107,6 @@ test "an audit whose trace is damaged or lost fails, and the workers go on" with
 
     expect becomes_true(1m, () => ann.get(path).text_at("status") == "failed")
     expect ann.get("{path}/report").status() == 409
-    expect gets_done(ann, path_of(upload_lossy(ann, "next")))
+    expect gets_done(ann, path_of(upload(ann, "smoke", "1,1,a\n", "1,1,b\n")))
   })
 }

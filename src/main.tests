@@ -45,6 +45,26 @@ test "an upload is queued, and then gets a summary and a report" with scenarios 
   })
 }
 
+test "an upload that's sent again, even at the same time, makes one audit" with scenarios {
+  with_server(() => {
+    ann = sign_up("ann")
+    replies = simulate(only: [], () => tasks.map_index(3, _ => upload(ann, "a", one_beat, "")))
+    expect replies.map(reply => reply.status()).sorted() == [200, 200, 202]
+    expect replies.all(reply => path_of(reply) == path_of(replies[0]))
+  })
+}
+
+test "an upload with another name, trace or engineer is a new audit" with scenarios {
+  with_server(() => {
+    (ann, bo) = (sign_up("ann"), sign_up("bo"))
+    expect upload(ann, "a", one_beat, "").status() == 202
+    expect upload(ann, "b", one_beat, "").status() == 202
+    expect upload(ann, "a", "", "").status() == 202
+    expect upload(ann, "a", one_beat, one_beat).status() == 202
+    expect upload(bo, "a", one_beat, "").status() == 202
+  })
+}
+
 test "audits are listed in pages, newest first" with scenarios {
   with_server(() => {
     ann = sign_up("ann")

@@ -26,11 +26,22 @@ pub data Audit {
 // An audit's owner, and its id.
 pub type AuditKey = (Text, Text)
 
-pub data AuditIndexes { queued: store.Index<Text> }
+// Two uploads by one engineer are the same if they have the same name and the same traces.
+pub type UploadKey = (Text, Text, Text, Text)
+
+pub fn Audit.upload_key(self, owner: Str) -> UploadKey {
+  (owner, @name, @sender.sha256, @receiver.sha256)
+}
+
+pub data AuditIndexes { queued: store.Index<Text>, upload: store.Index<UploadKey> }
 
 pub AuditIndexes is store.Indexes<AuditKey, Private<Audit>> {
   fn add_keys(edit self, key: AuditKey, stored: Private<Audit>) {
-    if stored.read_for_index(@queued).status is :queued { @queued.add(key.1) }
+    audit = stored.read_for_index(@queued)
+    if audit.status is :queued { @queued.add(key.1) }
+
+    // A pair whose audit failed may be uploaded afresh.
+    if audit.status is not :failed { @upload.add_unique(audit.upload_key(key.0)) }
   }
 }
 
