@@ -2,6 +2,7 @@
 import error
 import json { Json }
 import multipart
+import settings
 import server/attachments
 import server/http { Accepted, Reply, Request, Response, SignedIn }
 import server/private_rows { Private }
@@ -15,6 +16,9 @@ const max_trace_bytes = 16 << 20
 
 // Room for two traces, and for the rest of the form.
 const max_upload_bytes = 2 * max_trace_bytes + 65_536
+
+// How much an engineer's traces and reports may take before their uploads are refused.
+pub data Quota { bytes: Int }
 
 pub fn add_routes(edit router: http.Router<Text>) {
   router.with(http.Options { max_body: max_upload_bytes, time_limit: 10m, cpu: 2s }, group => {
@@ -54,6 +58,7 @@ fn view(id: Str, audit: Audit) -> AuditView {
 fn upload(caller: SignedIn<Text>, request: Request, form: multipart.Form) -> Response {
   name = error.check_field("name", AuditName.of(form.fields.get("name") else ""), "is too long")
   pair = [trace_in(request, form, "sender"), trace_in(request, form, "receiver")]
+  quota = settings.Given<Quota>.get()
   folder = database.upload_folder()
   attachments.create_many(caller, caller.id, folder, pair, database, (state, tx, files) => {
     viewer = access.writer_for(tx)
@@ -62,6 +67,10 @@ fn upload(caller: SignedIn<Text>, request: Request, form: multipart.Form) -> Res
     // A client that got no reply can safely send its upload again.
     if state.audits.find(it => it.upload, audit.upload_key(tx.user_id)) is some(((_, id), _)) {
       return http.json_of(200, view(id, access.audit(state, viewer, id)))
+    }
+
+    if tx.files.bytes_used_by(tx.user_id) + pair.sum(trace => trace.size) > quota.bytes {
+      fail error.forbidden("Your storage is full. Delete some audits first.", code: "over_quota")
     }
 
     id = tx.new_id()

@@ -65,6 +65,21 @@ test "an upload with another name, trace or engineer is a new audit" with scenar
   })
 }
 
+test "a full quota refuses uploads, but never an accepted audit's report" with scenarios {
+  scenarios.run(main, settings: ["QUOTA_BYTES=12"], () => {
+    (ann, bo) = (sign_up("ann"), sign_up("bo"))
+    expect upload(ann, "13 bytes", one_beat, "1,1,ab\n").status() == 403
+
+    path = path_of(upload(ann, "12 bytes", one_beat, one_beat))
+    expect gets_done(ann, path)
+    expect upload(ann, "more", one_beat, "").text_at("error") == "over_quota"
+    expect upload(bo, "more", one_beat, "").status() == 202
+
+    expect ann.delete(path).status() == 204
+    expect upload(ann, "more", one_beat, "").status() == 202
+  })
+}
+
 test "audits are listed in pages, newest first" with scenarios {
   with_server(() => {
     ann = sign_up("ann")
