@@ -6,6 +6,7 @@ import settings
 import server/attachments
 import server/http { Accepted, Reply, Request, Response, SignedIn }
 import server/private_rows { Private }
+import server/updates
 import server/verbs { Verbs }
 import ./access
 import ./reports { Summary }
@@ -31,6 +32,7 @@ pub fn add_routes(edit router: http.Router<Text>) {
   router.stream("GET /audits/:id/receiver", send_receiver_trace)
   router.stream("GET /audits/:id/report", send_report)
   router.write("DELETE /audits/:id", delete)
+  router.stream("GET /events", watch)
 }
 
 // Responses have their own type, so that a field added to the stored Audit isn't sent to clients by
@@ -146,5 +148,13 @@ fn delete(caller: SignedIn<Text>, request: Request, id: Str) -> Response {
     _ = access.audit(state, viewer, id)  // This fails unless the viewer has such an audit.
     state.audits.remove(viewer.key(id))
     http.empty(204)
+  })
+}
+
+// Sends an event named "changed" at once, and again whenever one of the caller's audits is added,
+// finished or deleted.
+fn watch(caller: SignedIn<Text>, edit out: http.Stream, request: Request) {
+  updates.notify_on_change(request, caller.id, edit out, () => {
+    some(database.state().revision(caller.id))
   })
 }

@@ -4,7 +4,8 @@ import tasks
 import server/access_test { Customer }
 import server/request_search
 import server/scenarios {
-  anonymous, becomes_true, count_files_containing, day, kill, start, stored_rows, wait,
+  anonymous, becomes_true, count_files_containing, day, kill, set_disk_fault, start, stored_rows,
+  wait,
 }
 import server/two_worlds
 import ./clients { gets_done, log_in, path_of, post_form, sign_up, upload }
@@ -77,6 +78,39 @@ test "a full quota refuses uploads, but never an accepted audit's report" with s
 
     expect ann.delete(path).status() == 204
     expect upload(ann, "more", one_beat, "").status() == 202
+  })
+}
+
+test "an engineer's streams hear of each change to their audits, and nobody else's do"
+    with scenarios {
+  with_server(() => {
+    (ann, bo) = (sign_up("ann"), sign_up("bo"))
+    (anns, bos) = ([ann.stream("/events"), ann.stream("/events")], bo.stream("/events"))
+    expect anns.all(events => events.next(1s).contains("changed"))
+    expect bos.next(1s).contains("changed")
+
+    set_disk_fault(:slow(1s))  // So that the audit finishes well after the upload.
+    path = path_of(upload(ann, "smoke", one_beat, one_beat))
+    expect anns.all(events => events.next(1s).contains("changed"))
+    expect ann.get(path).text_at("status") == "queued"
+
+    expect anns.all(events => events.next(30s).contains("changed"))
+    expect ann.get(path).text_at("status") == "done"
+
+    _ = ann.delete(path)
+    expect anns.all(events => events.next(1s).contains("changed"))
+    expect not bos.read_for(1s).any(event => event.contains("changed"))
+  })
+}
+
+test "a removed member leaves no rows behind" with scenarios {
+  with_server(() => {
+    ann = sign_up("ann")
+    _ = upload(ann, "smoke", one_beat, one_beat)
+    expect stored_rows("revisions").size == 1
+    expect ann.delete("/me").status() == 204
+    wait(1m)
+    expect stored_rows("audits").is_empty() and stored_rows("revisions").is_empty()
   })
 }
 

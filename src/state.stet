@@ -49,6 +49,9 @@ pub AuditIndexes is store.Indexes<AuditKey, Private<Audit>> {
 // access.stet. So a handler that finds the wrong row can't show it.
 pub type State {
   pub audits: store.Table<AuditKey, Private<Audit>, store.InMemory, AuditIndexes> = store.Table(),
+
+  // For each engineer, a value that's new after every change to their audits.
+  revisions: store.Table<Text, Text> = store.Table(),
 }
 
 pub State is store.Tables
@@ -60,20 +63,31 @@ pub fn State.next_queued(self, id: Str) -> AuditKey? {
   @audits.all_by(it => it.queued).after(id).limit(1).keys().first()
 }
 
+pub fn State.revision(self, engineer: Str) -> Text { @revisions.get(engineer) else "" }
+
 // Deletes a removed member's audits, and so their files. The library calls it as that member.
 pub fn State.remove_member(edit self, edit tx: Tx, _member_id: Str) {
-  State { audits: _ } = self  // A new table won't compile until it's listed here.
+  State { audits: _, revisions: _ } = self  // A new table won't compile until it's listed here.
   _ = @audits.remove_range(:under(tx.user_id))
+  @revisions.remove(tx.user_id)
 }
 
 pub State is saved_state.Stored {
   keeps_members = true
   keeps_files = true
 
+  // Doing this here means that no route or worker can forget to tell the engineer's page.
+  fn add_to_change(before: State, edit after: State, edit tx: Tx) {
+    is_unchanged = after.audits.all_changes(before.audits, (_, _, _) => false)
+    if is_unchanged or tx.members.get(tx.user_id) is none { return }
+    revision = tx.new_id()
+    after.revisions.put(tx.user_id, revision)
+  }
+
   // This runs after every change, whichever route or worker made it. If a rule is broken, nothing
   // is saved.
   fn rules(before: State, after: State, edit tx: Tx) {
-    State { audits } = after  // A new table won't compile until it's listed here.
+    State { audits, revisions: _ } = after  // A new table won't compile until it's listed here.
 
     only_own = audits.all_changes(before.audits, ((owner, _), _, _) => owner == tx.user_id)
     tx.guard_rule("an engineer can change only their own audits", only_own)
