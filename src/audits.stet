@@ -37,7 +37,7 @@ pub fn add_routes(edit router: http.Router<Text>) {
 
 // Responses have their own type, so that a field added to the stored Audit isn't sent to clients by
 // accident.
-data AuditView is Json {
+pub data AuditView is Json {
   id: Text,
   name: Text,
   uploaded_at: Moment,
@@ -45,7 +45,7 @@ data AuditView is Json {
   summary: Summary?,
 }
 
-type StatusName = queued | done | failed
+pub type StatusName = queued | done | failed
 
 fn view(id: Str, audit: Audit) -> AuditView {
   (status, summary): (StatusName, Summary?) = match audit.status {
@@ -97,14 +97,14 @@ fn trace_in(request: Request, form: multipart.Form, field: Literal) -> [u8] {
   file.content
 }
 
-type PageSize = Int where 1 <= it <= 200
-data Wanted is http.Query { from: Text = "", limit: PageSize = 50 }
+pub type PageSize = Int where 1 <= it <= 200
+pub data Wanted is http.Query { from: Text = "", limit: PageSize = 50 }
 
-data AuditList { audits: List<AuditView>, next: Text? }
+pub data AuditList { audits: List<AuditView>, next: Text? }
 AuditList is Json { writes_null = true }
 
 // The newest comes first.
-fn list(caller: SignedIn<Text>, request: Request, wanted: Wanted) -> AuditList {
+pub fn list(caller: SignedIn<Text>, request: Request, wanted: Wanted) -> AuditList {
   database.read(request, state => {
     viewer = access.viewer_for(caller)
     rows = state.audits.all().under(viewer.engineer()).reversed()

@@ -13,6 +13,7 @@ import server/saved_state
 import ./access
 import ./accounts
 import ./audits
+import ./dashboard
 import ./state { database }
 import ./workers
 
@@ -30,6 +31,7 @@ claim never uses private_rows.read_as except [
 fn add_routes(edit router: http.Router<Text>) {
   accounts.add_routes(edit router)
   audits.add_routes(edit router)
+  dashboard.add_routes(edit router)
   workers.add_background_work(edit router)
   router.health("/healthz", () => true)
 }
@@ -51,9 +53,12 @@ fn main() {
     logged_params: ["id"],  // The log shows each write's :id, so it mustn't be a secret.
   }
 
-  // Uploads check the quota themselves, since the library's would also refuse the report of an
-  // audit that had been accepted.
   store_options = saved_state.Options {
+    // A browser's event streams and downloads can send a cookie, but not a bearer token.
+    members: members.Options { token_transport: :cookie },
+
+    // Uploads check the quota themselves, since the library's would also refuse the report of an
+    // audit that had been accepted.
     files: attachments.Options { max_bytes_per_owner: system.no_limit },
   }
 

@@ -11,8 +11,8 @@ start() {
 
 trap 'kill "$server" 2>/dev/null || true' EXIT
 start
-token=$(curl -fsS "$URL/join" -d 'name=ann&password=a+long+password' | sed 's/.*"token":"\([^"]*\)".*/\1/')
-as_ann() { curl -fsS -H "Authorization: Bearer $token" "$@"; }
+as_ann() { curl -fsS -b cookies -c cookies "$@"; }
+as_ann "$URL/join" -d 'name=ann&password=a+long+password' >/dev/null
 
 echo 1,1,a >trace.csv
 as_ann "$URL/audits" -F name=smoke -F sender=@trace.csv -F receiver=@trace.csv | grep -q smoke
