@@ -1,6 +1,7 @@
 #!/bin/sh
-# Runs the built server, for what a simulation can't show: real sockets and files. It starts in an
-# empty folder, with the program's path in PROGRAM, a free port in PORT, and its address in URL.
+# Runs the largest pair through the built server, for what a simulation can't show: real sockets and
+# files, time and memory. It starts in an empty folder, with the program's path in PROGRAM, a free
+# port in PORT, and its address in URL.
 set -e
 
 start() {
@@ -9,13 +10,51 @@ start() {
   curl -fs --retry 30 --retry-delay 1 --retry-connrefused "$URL/healthz" >/dev/null
 }
 
+as_ann() { curl -sS -b cookies -c cookies "$@"; }
+upload() { as_ann "$URL/audits" -F "sender=@$1" -F "receiver=@$2"; }
+
+# Fails unless the text in $1 contains $2.
+expect() {
+  case "$1" in *"$2"*) ;; *) echo "expected $2 in $1" >&2; exit 1 ;; esac
+}
+
 trap 'kill "$server" 2>/dev/null || true' EXIT
 start
-as_ann() { curl -fsS -b cookies -c cookies "$@"; }
-as_ann "$URL/join" -d 'name=ann&password=a+long+password' >/dev/null
+as_ann -f "$URL/join" -d 'name=ann&password=a+long+password' >/dev/null
 
-echo 1,1,a >trace.csv
-as_ann "$URL/audits" -F name=smoke -F sender=@trace.csv -F receiver=@trace.csv | grep -q smoke
+# Each trace has 250,000 beats, in just under 16 MiB. Of every ten, one is lost and one is repeated.
+awk 'BEGIN {
+  for (i = 0; i < 250000; i++) {
+    line = sprintf("1,1,f%055d%06x", 0, i)
+    print line >"sender.csv"
+    if (i % 10 != 0) print line >"receiver.csv"
+    if (i % 10 == 5) print line >"receiver.csv"
+  }
+}'
+
+id=$(upload sender.csv receiver.csv | sed 's/.*"id":"\([^"]*\)".*/\1/')
+
+# The audit outlasts a crash, which usually comes while it's running.
+kill -9 "$server"
+wait "$server" 2>/dev/null || true
+start
+for _ in $(seq 240); do
+  case $(as_ann "$URL/audits/$id") in *'"status":"queued"'*) sleep 0.5 ;; *) break ;; esac
+done
+
+expect "$(as_ann "$URL/audits/$id")" '"matched":225000,"dropped":25000,"duplicated":25000'
+as_ann -f "$URL/audits/$id/report" >report.json
+test "$(tr '{' '\n' <report.json | grep -c '"status"')" = 500000
+as_ann -f "$URL/audits/$id/sender" | cmp - sender.csv
+expect "$(as_ann -N --max-time 2 "$URL/events" 2>/dev/null || true)" changed
+
+# One more cycle, or one byte over 16 MiB, is refused.
+{ cat sender.csv; echo 0,0,0; } >too_long.csv
+expect "$(upload too_long.csv receiver.csv)" 'line 250001 of the sender trace'
+head -c 16777216 /dev/zero | tr '\0' '\n' >blank.csv
+expect "$(upload blank.csv blank.csv)" '"queued"'
+echo >>blank.csv
+expect "$(upload sender.csv blank.csv)" 'the receiver trace is over 16777216 bytes'
 
 kill "$server"
 wait "$server"
