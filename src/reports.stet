@@ -80,6 +80,10 @@ spec fn holds_every_stall(trace: [Cycle]) -> Bool {
 }
 
 fn flags_in(trace: [Cycle]) -> Flags {
+  claim result.describes(trace)
+  claim (result.payload_changes.is_empty() and result.withdrawals.is_empty())
+    == holds_every_stall(trace)
+
   Flags {
     payload_changes: handshake.payload_changes(trace),
     withdrawals: handshake.withdrawals(trace),
@@ -87,6 +91,8 @@ fn flags_in(trace: [Cycle]) -> Flags {
 }
 
 fn summarize(beats: Matching, sender: Flags, receiver: Flags) -> Summary {
+  claim (result.dropped == 0 and result.duplicated == 0) == beats.is_lossless()
+
   dropped = beats.sent.count(fate => fate is :dropped(_))
   duplicated = beats.received.count(fate => fate is :duplicated(_))
   payload_changes = sender.payload_changes.size + receiver.payload_changes.size

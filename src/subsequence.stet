@@ -26,8 +26,10 @@ pub fn longest_common(left: [Text], right: [Text]) -> List<Text> {
 // `masks` has a word for each symbol, which is zero except while `prefix_lengths` is using it.
 type Search { masks: List<u64>, found: List<Symbol> = [] }
 
-// Each level of the recursion halves `whole_right`.
 fn Search.add_longest_common(edit self, whole_left: [Symbol], whole_right: [Symbol]) {
+  claim terminates
+  decreases whole_right.size
+
   start = whole_left.common_prefix(whole_right)
   @found.extend(start)
   (left, right) = (whole_left[start.size..], whole_right[start.size..])
@@ -39,6 +41,8 @@ fn Search.add_longest_common(edit self, whole_left: [Symbol], whole_right: [Symb
 
   half = right.size / 2
   cut = @best_cut(left, right[..half], right[half..])
+
+  // allow(deep-input): each level halves `right`, so the longest trace takes 18 levels.
   @add_longest_common(left[..cut], right[..half])
   @add_longest_common(left[cut..], right[half..])
 }
