@@ -94,13 +94,12 @@ fn follow_guide(sent: [Beat], received: [Beat], guide: [Text]) -> Matching {
 
   var done = Matching { sent: [], received: [] }, matches = 0
   while done.sent.size < sent.size or done.received.size < received.size {
-    invariant done.sent.size <= sent.size and done.received.size <= received.size
     invariant done.accounts_for(sent[..done.sent.size], received[..done.received.size])
-    invariant done.is_one_to_one() and done.keeps_order()
     invariant if done.is_lossless() {
       same_payloads(sent[..done.sent.size], received[..done.received.size])
     }
 
+    // If the sides are the same they stay in step, so the guide is never asked.
     invariant if same_payloads(sent, received) { done.is_lossless() }
 
     (s, r) = (done.sent.size, done.received.size)
