@@ -16,11 +16,12 @@
    payload differs. A withdrawal is flagged exactly when valid is low after a stall.
 3. Every sent beat is matched or dropped, and every received beat is matched or duplicated, never
    both. A match joins one sent beat to one received beat with the same payload.
-4. My link is called lossless exactly when what was received is what was sent, and it's never blamed
-   for more drops and duplicates than it takes to explain the traces.
+4. If what was received isn't what was sent, I'm told. My link is never blamed for more drops and
+   duplicates than it takes to explain the traces.
 5. An upload that was accepted gets its audit, even if the server crashes, and a finished audit never
    changes.
-6. Nobody else can see or change my traces and audits, and their backlog doesn't hold mine up.
+6. Nobody else can see or change my traces and audits, and my audit never waits for their whole
+   backlog.
 7. My open page hears of every audit of mine that finishes.
 
 ## Other rules
@@ -28,3 +29,12 @@
 - A trace that ends during a stall isn't flagged for it.
 - A beat that's still on its way when the receiver's trace ends is reported as dropped.
 - Among equal beats, the earliest are matched, so it's the later copy that's dropped or duplicated.
+- Payloads are compared without regard to case or leading zeros. An `x` or a `z` equals only itself.
+- A trace may have no cycles. An audit's name may be empty, and has at most 200 bytes.
+- An upload with the same name and traces as one of the engineer's audits gets 200 and that audit,
+  unless it failed. An `idempotency-key` header makes no difference to an upload.
+- An audit fails only if a stored trace is damaged or missing, or the audit panics or takes over two
+  minutes of CPU time. Anything else, such as a full disk, leaves it queued to be tried again.
+- Traces and reports both count toward the quota, and an upload that would pass it gets 403. A report
+  is always saved, so those of queued audits can take an engineer past their quota.
+- Someone else's audit gets 404, as if it didn't exist.
