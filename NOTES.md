@@ -33,8 +33,9 @@
 - A trace may have no cycles. An audit's name may be empty, and has at most 200 bytes.
 - An upload with the same name and traces as one of the engineer's audits gets 200 and that audit,
   unless it failed. An `idempotency-key` header makes no difference to an upload.
-- An audit fails only if a stored trace is damaged or missing, or the audit panics or takes over two
-  minutes of CPU time. Anything else, such as a full disk, leaves it queued to be tried again.
+- An audit fails only if it panics or takes over two minutes of CPU time. Anything else, such as a
+  full or unreadable disk, leaves it queued to be tried again.
 - Traces and reports both count toward the quota, and an upload that would pass it gets 403. A report
   is always saved, so those of queued audits can take an engineer past their quota.
+- A deleted audit is gone at once, but its traces may stay in the store's files for a day.
 - Someone else's audit gets 404, as if it didn't exist.

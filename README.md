@@ -3,7 +3,8 @@
 An HTTP service that audits traces of a valid/ready handshake. Upload a sender's trace and a
 receiver's, and it lists every accepted beat, every payload that changed during a stall, every valid
 that was withdrawn, and every beat that was dropped or duplicated between the two. Audits run in the
-background on four workers, where engineers take turns. The page at `/` updates itself as they finish.
+background on four workers, where engineers take turns. The page at `/` updates itself as they
+finish.
 
 ## Running it
 
@@ -11,8 +12,9 @@ background on four workers, where engineers take turns. The page at `/` updates 
     tmp/main
 
 It serves http://127.0.0.1:8080, where anyone who can reach it may sign up. It reads these
-environment variables: `HOST`, `PORT`, `HOSTS` (the names that it answers to), `DATA` (its folder, by
-default `data`) and `QUOTA_BYTES` (each engineer's storage, by default 1 GiB).
+environment variables: `HOST`, `PORT`, `HOSTS` (the names that it answers to), `DATA` (its folder,
+by default `data`, where it reserves up to 350 MB) and `QUOTA_BYTES` (each engineer's storage, by
+default 1 GiB).
 
 Use the page, or:
 
@@ -28,9 +30,10 @@ receiver's cycle 2.
 ## Traces
 
 A trace has a line for each cycle, `valid,ready,payload`, and cycles count from 0. Valid and ready
-are 0 or 1. The payload is hex of any width, and may have `0x` before it, and `x` or `z` for a digit.
-Blank lines, lines that start with `#` and a `valid,ready,payload` header are skipped. A trace may
-have 250,000 cycles and 16 MiB. A pair that large takes up to about 6 seconds and 300 MB to audit.
+are 0 or 1. The payload is hex of any width, and may have `0x` before it, and `x` or `z` for a
+digit. Blank lines, lines that start with `#` and a `valid,ready,payload` header are skipped. A
+trace may have 250,000 cycles and 16 MiB. A pair that large takes up to about 7 seconds and 400 MB
+to audit, so give the server 2 GB.
 
 ## Routes
 
@@ -63,16 +66,16 @@ For any two traces, once they've been read:
 - Nothing is dropped or duplicated exactly when both sides accepted the same payloads in the same
   order. An audit is called clean exactly when that's so and both sides held every stalled beat.
 
-It's also proved that a stored audit can only be opened for its owner, or by a worker while it's
-queued. That trusts sign-in and the store, and doesn't follow what's done with it afterward.
+It's also proved that a stored audit can only be opened for its owner, apart from the traces that a
+worker reads. That trusts sign-in and the store, and doesn't follow what's done with it afterward.
 
-**Checked on every change:** only its owner changes an audit, the only edit is to finish it, and an
-engineer has at most 10,000.
+**Checked on every change to an audit's row:** only its owner makes it, the only edit is to finish
+it, it's only queued along with traces for its worker, and an engineer has at most 10,000.
 
-**Only tested:** reading traces and writing reports; that as many beats are matched as can be; the
-summary's counts of flags and its first findings; that an accepted upload is audited despite crashes
-and disk faults; turns between engineers; quotas; events; the page's HTML; and that no route shows
-one engineer another's data.
+**Only tested:** storing and reading traces, and writing reports; that as many beats are matched as
+can be; the summary's counts of flags and its first findings; that an accepted upload is audited
+despite crashes and disk faults; turns between engineers; quotas; events; the page's HTML; and that
+no route shows one engineer another's data.
 
 **Not tested:** the page's script, src/dashboard.js, has never been run in a browser. Only the
 requests that it makes are tested.

@@ -4,7 +4,7 @@ import error
 import server/http
 import server/private_rows { Private, Reader }
 import server/saved_state { Operator, Tx }
-import ./state { Audit, AuditKey, State }
+import ./state { Audit, AuditKey, State, TracePair }
 
 // Who is asking. The field is private, so that handlers can't read a row themselves.
 pub check Viewer { reader: Reader }
@@ -40,10 +40,18 @@ pub fn audit(state: State, viewer: Viewer, id: Str) -> Audit {
   error.found(read_audit(viewer, stored))
 }
 
-// A worker may read anyone's audit, but only until it's finished. No route has an Operator.
-pub fn queued_audit(state: State, _operator: Operator, key: AuditKey) -> Audit? {
-  claim if result is some(found) { found.status is :queued }
+// A worker may read anyone's inputs, which are gone once their audit is finished. No route has an
+// Operator.
+pub fn inputs_for_worker(state: State, _operator: Operator, key: AuditKey) -> TracePair? {
+  if not state.inputs.has((key.0, key.1, 0)) { return none }
 
-  found = try (try state.audits.get(key)).read(private_rows.read_as(key.0))
-  if found.status is :queued { found } else { none }
+  var whole = TracePair { sender: [], receiver: [] }
+  for row in state.inputs.all().under(key) {
+    stored = row.value()
+    piece = stored.read(private_rows.read_as(key.0)) else panic("a piece is its audit's owner's")
+    whole.sender.extend(piece.sender)
+    whole.receiver.extend(piece.receiver)
+  }
+
+  whole
 }

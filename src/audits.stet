@@ -77,6 +77,7 @@ fn upload(caller: SignedIn<Text>, request: Request, form: multipart.Form) -> Res
 
     id = tx.new_id()
     state.audits.insert(viewer.key(id), Private(tx.user_id, audit))
+    state.add_inputs(viewer.key(id), pair[0], pair[1])
     Accepted(view(id, audit)).respond()
   })
 }
@@ -147,6 +148,7 @@ fn delete(caller: SignedIn<Text>, request: Request, id: Str) -> Response {
     viewer = access.writer_for(tx)
     _ = access.audit(state, viewer, id)  // This fails unless the viewer has such an audit.
     state.audits.remove(viewer.key(id))
+    state.remove_inputs(viewer.key(id))
     http.empty(204)
   })
 }

@@ -85,28 +85,6 @@ test "an audit that's deleted while it runs doesn't come back" with scenarios {
     set_disk_fault(:ok)
     wait(1m)
     expect ann.get(path).status() == 404
-    expect stored_rows("audits").is_empty() and held_files().is_empty()
-  })
-}
-
-// Returns the paths of the files that the store keeps. A key is a file's name, a dot and its size.
-fn held_files() -> List<Text> {
-  stored_rows("kit_files").map(row => "data/blobs/{row.key.trim_chars("\"").cut('.').0}")
-}
-
-test "an audit whose trace is damaged or lost fails, and can be uploaded again" with scenarios {
-  with_server(() => {
-    ann = sign_up("ann")
-    set_disk_fault(:slow(1s))
-    path = path_of(upload(ann, "smoke", "1,1,a\n", "1,1,b\n"))
-    kill()
-    set_disk_fault(:ok)
-    file = held_files()[0]
-    if each(true, false) { write_file(file, "1,1,c\n") } else { remove_file(file) }
-    start([])
-
-    expect becomes_true(1m, () => ann.get(path).text_at("status") == "failed")
-    expect ann.get("{path}/report").status() == 409
-    expect gets_done(ann, path_of(upload(ann, "smoke", "1,1,a\n", "1,1,b\n")))
+    expect ann.get("/audits").int_at("audits.size") == 0
   })
 }

@@ -10,6 +10,7 @@ import server/http
 import server/members
 import server/private_rows
 import server/saved_state
+import server/saved_state_disk
 import ./access
 import ./accounts
 import ./audits
@@ -18,14 +19,15 @@ import ./state { database }
 import ./workers
 
 // A saved audit can only be read for its owner, once they've signed in or in a change that's made
-// for them, or by a worker while it's queued. That takes this claim and those in src/access.stet.
+// for them, apart from the traces that a worker reads. That takes this claim and those in
+// src/access.stet.
 // - It trusts sign-in, and doesn't cover another program that opens the same data.
 // - It doesn't follow an audit's contents once they've been read. Nor does it hide keys, counts or
 //   what's in an index, and `==` can confirm an exact guess.
 claim never uses private_rows.read_as except [
   access.viewer_for,
   access.writer_for,
-  access.queued_audit,
+  access.inputs_for_worker,
 ]
 
 fn add_routes(edit router: http.Router<Text>) {
@@ -64,7 +66,8 @@ fn main() {
 
   // Check the settings first, since opening the data may upgrade it, and that can't be undone.
   http_config.validate(host)
-  with saved_state.Store = database.open(store_options), settings.Given = settings.give(quota) {
+  with saved_state.Store = saved_state_disk.open(database, store_options),
+      settings.Given = settings.give(quota) {
     // Up to four cores serve requests. They share what's provided above, and each has its own
     // copy of anything that's created inside this call.
     cores.each(config.core_count(port), _ => {

@@ -4,8 +4,8 @@ import tasks
 import server/access_test { Customer }
 import server/request_search
 import server/scenarios {
-  anonymous, becomes_true, count_files_containing, day, kill, set_disk_fault, start, stored_rows,
-  wait,
+  as_user, anonymous, becomes_true, count_files_containing, day, kill, set_disk_fault, start,
+  stored_rows, wait,
 }
 import server/two_worlds
 import ./clients { gets_done, log_in, path_of, post_form, sign_up, upload }
@@ -105,12 +105,13 @@ test "an engineer's streams hear of each change to their audits, and nobody else
 
 test "a removed member leaves no rows behind" with scenarios {
   with_server(() => {
-    ann = sign_up("ann")
+    joined = anonymous().post("/join", "name=ann&password=ann+password", :form)
+    ann = as_user("ann").with_login(joined)
     _ = upload(ann, "smoke", one_beat, one_beat)
-    expect stored_rows("revisions").size == 1
+    expect count_files_containing(joined.text_at("id")) > 0
     expect ann.delete("/me").status() == 204
-    wait(1m)
-    expect stored_rows("audits").is_empty() and stored_rows("revisions").is_empty()
+    wait(day * 2)
+    expect count_files_containing(joined.text_at("id")) == 0
   })
 }
 
@@ -126,13 +127,14 @@ test "audits are listed in pages, newest first" with scenarios {
   })
 }
 
-test "deleting an audit, or its owner's account, deletes its files" with scenarios {
+test "deleting an audit, or its owner's account, erases its traces" with scenarios {
   with_server(() => {
     ann = sign_up("ann")
     id = upload(ann, "smoke", "1,1,5e4d\n", "1,1,5e4d\n").text_at("id")
     expect count_files_containing("1,1,5e4d") > 0
     expect ann.delete(each("/audits/{id}", "/me")).status() == 204
-    expect becomes_true(1m, () => count_files_containing("1,1,5e4d") == 0)
+    wait(day + 1h)  // The store takes up to a day to erase the worker's copy.
+    expect count_files_containing("1,1,5e4d") == 0
   })
 }
 
@@ -153,16 +155,17 @@ test "an upload needs an engineer, both traces and a short name" with scenarios 
 
     half = post_form(ann, [:file("sender", "tx.csv", "text/csv", one_beat)])
     expect half.status() == 400 and half.text_at("message") == "the receiver trace is missing"
-    expect stored_rows("audits").is_empty()
+    expect ann.get("/audits").int_at("audits.size") == 0
   })
 }
 
 test "a trace that can't be read is refused, with its side and line" with scenarios {
   with_server(() => {
-    reply = upload(sign_up("ann"), "smoke", one_beat, "1,1,a\n1,1,oops\n")
+    ann = sign_up("ann")
+    reply = upload(ann, "smoke", one_beat, "1,1,a\n1,1,oops\n")
     expect reply.status() == 400
     expect reply.text_at("message") == "line 2 of the receiver trace: the payload must be in hex"
-    expect stored_rows("audits").is_empty()
+    expect ann.get("/audits").int_at("audits.size") == 0
   })
 }
 

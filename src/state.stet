@@ -23,6 +23,12 @@ pub data Audit {
   status: Status = :queued,
 }
 
+// Both traces, or a piece of each.
+pub data TracePair { sender: List<u8>, receiver: List<u8> }
+
+// A row of over 1 MB holds up the store while it's written.
+const piece_bytes = 256 << 10
+
 // An audit's owner, and its id.
 pub type AuditKey = (Text, Text)
 
@@ -50,6 +56,10 @@ pub AuditIndexes is store.Indexes<AuditKey, Private<Audit>> {
 pub type State {
   pub audits: store.Table<AuditKey, Private<Audit>, store.InMemory, AuditIndexes> = store.Table(),
 
+  // What a worker reads, for as long as its audit is queued. server/attachments can only send its
+  // files to a client, so this is a second copy. It's in pieces, numbered from 0.
+  pub inputs: store.Table<(Text, Text, Int), Private<TracePair>, store.OnDisk> = store.Table(),
+
   // For each engineer, a value that's new after every change to their audits.
   revisions: store.Table<Text, Text> = store.Table(),
 }
@@ -63,12 +73,30 @@ pub fn State.next_queued(self, id: Str) -> AuditKey? {
   @audits.all_by(it => it.queued).after(id).limit(1).keys().first()
 }
 
+// An audit gets a first piece even if both traces are empty.
+pub fn State.add_inputs(edit self, key: AuditKey, sender: [u8], receiver: [u8]) {
+  for number in 0..=max(sender.size, receiver.size) / piece_bytes {
+    piece = TracePair { sender: piece_of(sender, number), receiver: piece_of(receiver, number) }
+    @inputs.insert((key.0, key.1, number), Private(key.0, piece))
+  }
+}
+
+// This is empty once a trace has ended.
+fn piece_of(trace: [u8], number: Int) -> [u8] {
+  trace[min(number * piece_bytes, trace.size)..].first_items(piece_bytes)
+}
+
+pub fn State.remove_inputs(edit self, key: AuditKey) {
+  for piece in @inputs.all().under(key).keys() { @inputs.remove(piece) }
+}
+
 pub fn State.revision(self, engineer: Str) -> Text { @revisions.get(engineer) else "" }
 
 // Deletes a removed member's audits, and so their files. The library calls it as that member.
 pub fn State.remove_member(edit self, edit tx: Tx, _member_id: Str) {
-  State { audits: _, revisions: _ } = self  // A new table won't compile until it's listed here.
-  _ = @audits.remove_range(:under(tx.user_id))
+  // A new table won't compile until it's listed here.
+  State { audits: _, inputs: _, revisions: _ } = self
+  for (key, _) in @audits.remove_range(:under(tx.user_id)) { @remove_inputs(key) }
   @revisions.remove(tx.user_id)
 }
 
@@ -87,7 +115,8 @@ pub State is saved_state.Stored {
   // This runs after every change, whichever route or worker made it. If a rule is broken, nothing
   // is saved.
   fn rules(before: State, after: State, edit tx: Tx) {
-    State { audits, revisions: _ } = after  // A new table won't compile until it's listed here.
+    // A new table won't compile until it's listed here.
+    State { audits, inputs, revisions: _ } = after
 
     only_own = audits.all_changes(before.audits, ((owner, _), _, _) => owner == tx.user_id)
     tx.guard_rule("an engineer can change only their own audits", only_own)
@@ -104,6 +133,14 @@ pub State is saved_state.Stored {
     })
 
     tx.guard_rule("the only edit to an audit is to finish it", only_finished)
+
+    inputs_follow = audits.all_changes(before.audits, (key, _, row) => {
+      has_inputs = inputs.has((key.0, key.1, 0))
+      stored = row else return not has_inputs
+      has_inputs == (access.read_audit(writer, stored)?.status is some(:queued))
+    })
+
+    tx.guard_rule("an audit has its inputs exactly while it's queued", inputs_follow)
 
     count = audits.count_under(tx.user_id)
     tx.guard_rule(

@@ -9,16 +9,16 @@ import json
 import runtime
 import streams
 import tasks
-import server/attachments { File }
-import server/blobs
+import server/attachments
 import server/http
 import server/private_rows { Private }
 import server/rules
 import server/saved_state { Operator, Tx }
+import server/store
 import server/work_queue
 import ./access
 import ./reports { Summary }
-import ./state { Audit, AuditKey, State, Status, database }
+import ./state { Audit, AuditKey, State, Status, TracePair, database }
 import ./traces { Cycle }
 
 const worker_count = 4
@@ -69,32 +69,28 @@ fn work_on(operator: Operator, key: AuditKey) {
   }
 }
 
-// Gives up only where another try would end the same way.
 fn finish(operator: Operator, key: AuditKey) {
-  tasks.isolated(limits: audit_limits, () => run_audit(operator, key)) catch e {
-    match e {
-      LostTrace(_) => give_up(operator, key, "a stored trace is damaged or missing")
-      tasks.StopReport(stop) => match stop.reason {
-        :panic | :cpu => give_up(operator, key, "it was stopped: {stop.reason}")
-        :memory | :canceled | :shutdown => fail error.other("it was stopped: {stop.reason}")
-      }
-      error.Error(other) => fail other
+  tasks.isolated(
+    limits: audit_limits,
+    () => run_audit(operator, key),
+  ) catch tasks.StopReport(stop) {
+    match stop.reason {
+      :memory | :canceled | :shutdown => fail error.other("it was stopped: {stop.reason}")
+
+      // The same traces would stop it again.
+      :panic | :cpu => database.change(rules.no_caller(), (state, tx) => {
+        tx.log_after_commit("audit {key.1} failed: {stop.reason}")
+        save_status(edit state, edit tx, operator, key, :failed)
+      })
     }
   }
 }
 
-fn give_up(operator: Operator, key: AuditKey, reason: LogLine) {
-  Log.line("audit {key.1} can't be done: {reason}")
-  database.change(rules.no_caller(), (state, tx) => {
-    save_status(edit state, edit tx, operator, key, :failed)
-  })
-}
-
 fn run_audit(operator: Operator, key: AuditKey) {
   // It may have been deleted while it waited, or finished by a try whose save seemed to fail.
-  audit = access.queued_audit(database.state(), operator, key) else return
-  (sender, receiver) = (read_trace(audit.sender), read_trace(audit.receiver))
-  written = cores.compute(() => Frozen.of(write_report(sender, receiver)))
+  pair = store.read_state(database.state(), state => access.inputs_for_worker(state, operator, key))
+    else return
+  written = cores.compute(() => Frozen.of(write_report(pair)))
     else fail error.unavailable("it was canceled")
 
   var sent: Size = 0
@@ -111,23 +107,10 @@ fn run_audit(operator: Operator, key: AuditKey) {
   )
 }
 
-data LostTrace {}
-
-fn read_trace(file: File) -> List<u8> {
-  var contents = List<u8>()
-  folder = database.upload_folder()
-  blobs.read(folder, file.blob, 0, file.blob.size, chunk => contents.extend(chunk)) catch e {
-    if e.cause is :damaged | :missing { fail LostTrace {} }
-    fail e
-  }
-
-  contents
-}
-
 data WrittenReport { summary: Summary, json: Text }
 
-fn write_report(sender: [u8], receiver: [u8]) -> WrittenReport {
-  report = reports.audit(parse_stored(sender), parse_stored(receiver))
+fn write_report(pair: TracePair) -> WrittenReport {
+  report = reports.audit(parse_stored(pair.sender), parse_stored(pair.receiver))
   WrittenReport { summary: report.summary, json: json.encode(report) }
 }
 
@@ -138,6 +121,9 @@ fn parse_stored(contents: [u8]) -> List<Cycle> {
 // Does nothing unless the audit is still there, and still queued.
 fn save_status(edit state: State, edit tx: Tx, operator: Operator, key: AuditKey, status: Status) {
   tx.act_for(operator, key.0)
-  audit = access.queued_audit(state, operator, key) else return
+  audit = access.read_audit(access.writer_for(tx), state.audits.get(key) else return)
+    else panic("an audit belongs to the engineer in its key")
+  if audit.status is not :queued { return }
   state.audits.put(key, Private(tx.user_id, Audit { ..audit, status }))
+  state.remove_inputs(key)
 }
