@@ -37,5 +37,8 @@
   full or unreadable disk, leaves it queued to be tried again.
 - Traces and reports both count toward the quota, and an upload that would pass it gets 403. A report
   is always saved, so those of queued audits can take an engineer past their quota.
-- A deleted audit is gone at once, but its traces may stay in the store's files for a day.
+- A deleted audit is gone at once, and so is all that it counted toward the quota, even if it was
+  running. Its traces may stay in the store's files for a day.
+- A report whose saving was cut off counts toward no quota, and its file is removed by the next
+  start. After a power cut at that moment, the file may be left in DATA/blobs for good.
 - Someone else's audit gets 404, as if it didn't exist.

@@ -1,12 +1,21 @@
 // Scenes about the workers: their turns, and what they do when something fails.
 import tasks
 import server/scenarios {
-  TestClient, becomes_true, kill, remove_file, set_disk_fault, start, stored_rows, wait, write_file,
+  TestClient, becomes_true, count_files_containing, kill, set_disk_fault, start, wait,
 }
 import ./clients { gets_done, path_of, sign_up, upload }
 import ./main
 
 fn with_server(scenario: fn()) { scenarios.run(main.main, scenario) }
+
+// The quota has room for one lossy pair and not a byte more, so another upload is only accepted if
+// nothing at all counts against it.
+fn with_room_for_one_pair(scenario: fn()) {
+  scenarios.run(main.main, settings: ["QUOTA_BYTES=18"], scenario)
+}
+
+// A lossy pair's report has this text, and no trace or row does.
+const report_text = `"status":"dropped"`
 
 // Uploads a pair in which one of two beats is dropped.
 fn upload_lossy(client: TestClient, name: Str) -> scenarios.Reply {
@@ -76,15 +85,64 @@ test "an audit waits out a full disk, and has no report meanwhile" with scenario
   })
 }
 
-test "an audit that's deleted while it runs doesn't come back" with scenarios {
+test "an audit that's deleted while it runs doesn't come back, and leaves no report"
+    with scenarios {
+  with_room_for_one_pair(() => {
+    ann = sign_up("ann")
+    set_disk_fault(:slow(1s))
+    path = path_of(upload_lossy(ann, "smoke"))
+
+    // The worker has written the report, and is waiting for the disk before it saves the status.
+    expect becomes_true(1s, () => count_files_containing(report_text) == 1)
+    expect ann.get(path).text_at("status") == "queued"
+    expect ann.delete(path).status() == 204
+    crashes = each(false, true)
+    if crashes { kill() }
+    set_disk_fault(:ok)
+    if crashes { start([]) }
+
+    wait(1m)
+    expect ann.get(path).status() == 404
+    expect ann.get("/audits").int_at("audits.size") == 0
+    expect count_files_containing(report_text) == 0
+    expect upload_lossy(ann, "again").status() == 202
+  })
+}
+
+// The first delete may have been cut off, so the client sends it again.
+fn finish_deleting(client: TestClient, path: Str) {
+  set_disk_fault(:ok)
+  expect becomes_true(1m, () => client.delete(path).end is :status(404))
+  wait(15s)  // A worker tries again after ten seconds.
+}
+
+test "whatever fails as a running audit is deleted, all of the quota comes back" with scenarios {
+  set_time_limit(5m)
+  with_room_for_one_pair(() => {
+    ann = sign_up("ann")
+    set_disk_fault(:slow(1s))
+    path = path_of(upload_lossy(ann, "smoke"))
+    _ = simulate(() => ann.delete(path))
+    finish_deleting(ann, path)
+    expect upload_lossy(ann, "again").status() == 202
+  })
+}
+
+// A torn power loss can keep a report that was being saved, and lose server/attachments' mark that
+// it was unfinished. The library then never removes that file, though it's in nobody's quota.
+test "short of a torn power loss, a deleted audit's report is erased by the next start"
+    with scenarios {
+  set_time_limit(5m)
   with_server(() => {
     ann = sign_up("ann")
     set_disk_fault(:slow(1s))
     path = path_of(upload_lossy(ann, "smoke"))
-    expect ann.delete(path).status() == 204
-    set_disk_fault(:ok)
-    wait(1m)
-    expect ann.get(path).status() == 404
-    expect ann.get("/audits").int_at("audits.size") == 0
+    _ = simulate(except: [:torn_power_loss], () => ann.delete(path))
+    finish_deleting(ann, path)
+
+    // A worker that's stopped as it saves, as when memory runs out, leaves its file until then.
+    kill()
+    start([])
+    expect becomes_true(1m, () => count_files_containing(report_text) == 0)
   })
 }
