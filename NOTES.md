@@ -18,8 +18,8 @@
    both. A match joins one sent beat to one received beat with the same payload.
 4. If what was received isn't what was sent, I'm told. My link is never blamed for more drops and
    duplicates than it takes to explain the traces.
-5. An upload that was accepted gets its audit, even if the server crashes, and a finished audit never
-   changes.
+5. An upload that was accepted gets its audit, even if the server crashes. What's audited is byte for
+   byte what was uploaded, and a finished audit never changes.
 6. Nobody else can see or change my traces and audits, and my audit never waits for their whole
    backlog.
 7. My open page hears of every audit of mine that finishes.
@@ -33,8 +33,9 @@
 - A trace may have no cycles. An audit's name may be empty, and has at most 200 bytes.
 - An upload with the same name and traces as one of the engineer's audits gets 200 and that audit,
   unless it failed. An `idempotency-key` header makes no difference to an upload.
-- An audit fails only if it panics or takes over two minutes of CPU time. Anything else, such as a
-  full or unreadable disk, leaves it queued to be tried again.
+- An audit fails only if it panics, takes over two minutes of CPU time, or was run on a copy of the
+  traces that differs from the upload. Anything else, such as a full or unreadable disk, leaves it
+  queued to be tried again.
 - Traces and reports both count toward the quota, and an upload that would pass it gets 403. A report
   is always saved, so those of queued audits can take an engineer past their quota.
 - A deleted audit is gone at once, and so is all that it counted toward the quota, even if it was

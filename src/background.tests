@@ -1,4 +1,6 @@
 // Scenes about the workers: their turns, and what they do when something fails.
+import json
+import random
 import tasks
 import server/scenarios {
   TestClient, becomes_true, count_files_containing, kill, set_disk_fault, start, wait,
@@ -67,6 +69,53 @@ test "whatever fails, an upload that was accepted gets its report" with scenario
       expect gets_done(engineer, path_of(upload_lossy(engineer, "smoke")))
       expect engineer.get("/audits").int_at("audits.size") == 1
     }
+  })
+}
+
+// A worker's copy of a trace is kept in pieces of this size.
+const piece = 256 << 10
+
+// Returns the payloads of a trace that has just this many bytes, with no line break at its end.
+fn payloads_filling(size: Int, seed: Int) -> List<Text> {
+  var rng = random.new(seed), payloads = List<Text>(), left = size + 1
+  while left > 0 {
+    line_size = if left < 60_000 { left } else { 50_000 }
+    digits = List.filled_by(line_size - "1,1,\n".size, _ => u8('1' + rng.below(9)))
+    payloads.push(digits.utf8_lossy())
+    left -= line_size
+  }
+
+  payloads
+}
+
+fn trace_of(payloads: [Text]) -> Text { payloads.map(payload => "1,1,{payload}").join("\n") }
+
+fn payloads_in(report: scenarios.Reply, side: Str) -> List<Text> {
+  json.parse(report.body).at("beats").at(side).items().map(beat => beat.at("payload").text())
+}
+
+test "every byte of a trace is audited, on either side of a piece's edge" with scenarios {
+  set_time_limit(120s)
+  (sender_size, receiver_size) =
+    each((piece - 1, piece + 1), (piece, piece), (2 * piece + 1, 5), (piece + 1, 2 * piece))
+  (sent, received) = (payloads_filling(sender_size, 1), payloads_filling(receiver_size, 2))
+  (sender, receiver) = (trace_of(sent), trace_of(received))
+  expect sender.size == sender_size and receiver.size == receiver_size
+
+  with_server(() => {
+    ann = sign_up("ann")
+    set_disk_fault(:slow(1s))
+    path = path_of(upload(ann, "wide", sender, receiver))
+
+    // The worker then has to read its copy from the disk.
+    expect ann.get(path).text_at("status") == "queued"
+    kill()
+    set_disk_fault(:ok)
+    start([])
+
+    expect gets_done(ann, path)
+    report = ann.get("{path}/report")
+    expect payloads_in(report, "sent") == sent and payloads_in(report, "received") == received
   })
 }
 

@@ -73,12 +73,30 @@ pub fn State.next_queued(self, id: Str) -> AuditKey? {
   @audits.all_by(it => it.queued).after(id).limit(1).keys().first()
 }
 
-// An audit gets a first piece even if both traces are empty.
 pub fn State.add_inputs(edit self, key: AuditKey, sender: [u8], receiver: [u8]) {
-  for number in 0..=max(sender.size, receiver.size) / piece_bytes {
-    piece = TracePair { sender: piece_of(sender, number), receiver: piece_of(receiver, number) }
+  for number, piece in take cut_into_pieces(sender, receiver) {
     @inputs.insert((key.0, key.1, number), Private(key.0, piece))
   }
+}
+
+// There's a first piece even if both traces are empty.
+fn cut_into_pieces(sender: [u8], receiver: [u8]) -> List<TracePair> {
+  claim not result.is_empty()
+  claim result.flat_map(piece => piece.sender) == sender
+  claim result.flat_map(piece => piece.receiver) == receiver
+
+  var pieces = List<TracePair>()
+  for number in 0..max(sender.size, receiver.size) / piece_bytes + 1 {
+    spec cut = number * piece_bytes
+
+    invariant pieces.flat_map(piece => piece.sender) == sender[..min(cut, sender.size)]
+    invariant pieces.flat_map(piece => piece.receiver) == receiver[..min(cut, receiver.size)]
+
+    piece = TracePair { sender: piece_of(sender, number), receiver: piece_of(receiver, number) }
+    pieces.push(piece)
+  }
+
+  pieces
 }
 
 // This is empty once a trace has ended.

@@ -3,13 +3,15 @@
 // The store says which audits are queued, and one task hands each of those to the work queue, in
 // the order they were uploaded. The work queue is only in memory, so a restart just hands them over
 // again.
+import codec
 import cores
 import error
 import json
 import runtime
+import sha256
 import streams
 import tasks
-import server/attachments
+import server/attachments { File }
 import server/http
 import server/private_rows { Private }
 import server/rules
@@ -79,8 +81,8 @@ fn finish(operator: Operator, key: AuditKey) {
 
       // The same traces would stop it again.
       :panic | :cpu => database.change(rules.no_caller(), (state, tx) => {
-        tx.log_after_commit("audit {key.1} failed: {stop.reason}")
-        save_status(edit state, edit tx, operator, key, :failed)
+        tx.log_after_commit("audit {key.1} was stopped: {stop.reason}")
+        save_status(edit state, edit tx, operator, key, _ => :failed)
       })
     }
   }
@@ -101,17 +103,33 @@ fn run_audit(operator: Operator, key: AuditKey) {
     written.json.size,
     () => streams.next_from(written.json, edit sent),
     database,
-    (state, tx, report) => {
-      save_status(edit state, edit tx, operator, key, :done(summary: written.summary, report))
+    (state, tx, file) => {
+      save_status(edit state, edit tx, operator, key, audit => written.status_of(audit, file))
     },
   )
 }
 
-data WrittenReport { summary: Summary, json: Text }
+// The hashes are those of the bytes that were audited.
+data WrittenReport { summary: Summary, json: Text, sender_sha256: Text, receiver_sha256: Text }
 
 fn write_report(pair: TracePair) -> WrittenReport {
   report = reports.audit(parse_stored(pair.sender), parse_stored(pair.receiver))
-  WrittenReport { summary: report.summary, json: json.encode(report) }
+  WrittenReport {
+    summary: report.summary,
+    json: json.encode(report),
+    sender_sha256: codec.hex(sha256.sha256(pair.sender)),
+    receiver_sha256: codec.hex(sha256.sha256(pair.receiver)),
+  }
+}
+
+// A worker audits a copy of the traces. If that isn't what was uploaded, its report would blame the
+// engineer's link for our fault.
+fn WrittenReport.status_of(self, audit: Audit, file: File) -> Status {
+  if @sender_sha256 != audit.sender.sha256 or @receiver_sha256 != audit.receiver.sha256 {
+    return :failed
+  }
+
+  :done(summary: @summary, report: file)
 }
 
 fn parse_stored(contents: [u8]) -> List<Cycle> {
@@ -119,11 +137,19 @@ fn parse_stored(contents: [u8]) -> List<Cycle> {
 }
 
 // Does nothing unless the audit is still there, and still queued.
-fn save_status(edit state: State, edit tx: Tx, operator: Operator, key: AuditKey, status: Status) {
+fn save_status(
+  edit state: State,
+  edit tx: Tx,
+  operator: Operator,
+  key: AuditKey,
+  status_of: fn(Audit) -> Status,
+) {
   tx.act_for(operator, key.0)
   audit = access.read_audit(access.writer_for(tx), state.audits.get(key) else return)
     else panic("an audit belongs to the engineer in its key")
   if audit.status is not :queued { return }
+  status = status_of(audit)
+  if status is :failed { tx.log_after_commit("audit {key.1} failed") }
   state.audits.put(key, Private(tx.user_id, Audit { ..audit, status }))
   state.remove_inputs(key)
 }
