@@ -153,12 +153,26 @@ pub State is saved_state.Stored {
     tx.guard_rule("the only edit to an audit is to finish it", only_finished)
 
     inputs_follow = audits.all_changes(before.audits, (key, _, row) => {
-      has_inputs = inputs.has((key.0, key.1, 0))
+      has_inputs = inputs.count_under(key) > 0
       stored = row else return not has_inputs
       has_inputs == (access.read_audit(writer, stored)?.status is some(:queued))
     })
 
     tx.guard_rule("an audit has its inputs exactly while it's queued", inputs_follow)
+
+    inputs_are_fixed = inputs.all_changes(before.inputs, ((owner, id, _), old_piece, new_piece) => {
+      (was, now) = (before.audits.get((owner, id)), audits.get((owner, id)))
+      if new_piece is some(piece) {
+        old_piece is none and was is none and now is not none and piece.owner == owner
+      } else {
+        was != now
+      }
+    })
+
+    tx.guard_rule(
+      "a piece comes with its audit, and stays as it is until that ends",
+      inputs_are_fixed,
+    )
 
     count = audits.count_under(tx.user_id)
     tx.guard_rule(

@@ -4,15 +4,25 @@ import system { FakeDisk }
 import server/attachments { fake_file }
 import server/saved_state_disk
 
-// Returns whether the rules let `user_id` make this edit, starting from a State in which Ann has
-// one audit.
-fn is_allowed(user_id: Str, make_edit: fn(edit State)) -> Bool {
-  var before = State {}
-  add_audit(edit before, "ann", 0)
+// Returns the first rule that stops `user_id` from making this edit. It names the rule, since
+// several may refuse one edit, and would hide it if the first were weakened.
+fn rule_broken(before: State, user_id: Str, make_edit: fn(edit State)) -> Text? {
   var after = copy before, tx = saved_state.fake_tx(user_id, Moment.epoch())
   make_edit(edit after)
   saved_state.run_rules(before, after, edit tx)
-  tx.broken_rule is none
+  tx.broken_rule.map(broken => "{broken.text()}")
+}
+
+// The same, starting from a State in which Ann has one audit, whose inputs are in two pieces.
+fn refusal(user_id: Str, make_edit: fn(edit State)) -> Text? {
+  var before = State {}
+  add_audit(edit before, "ann", 0)
+  before.inputs.put(("ann", "0", 1), piece("ann", ""))
+  rule_broken(before, user_id, make_edit)
+}
+
+fn piece(owner: Str, sender: Str) -> Private<TracePair> {
+  Private(owner, TracePair { sender: copy sender.bytes, receiver: [] })
 }
 
 fn new_audit(number: Int) -> Audit {
@@ -35,50 +45,81 @@ fn remove_audit(edit state: State, owner: Str) {
 }
 
 test "an engineer can change only their own audits" {
-  expect is_allowed("ann", state => remove_audit(edit state, "ann"))
-  expect not is_allowed("bo", state => remove_audit(edit state, "ann"))
-  expect not is_allowed("bo", state => add_audit(edit state, "ann", 1))
+  rule = "an engineer can change only their own audits"
+  expect refusal("ann", state => remove_audit(edit state, "ann")) is none
+  expect refusal("bo", state => remove_audit(edit state, "ann")) == rule
+  expect refusal("bo", state => add_audit(edit state, "ann", 1)) == rule
 }
 
 test "an audit belongs to the engineer who uploaded it" {
   audit = Private("ann", new_audit(1))
-  expect not is_allowed("bo", state => {
+  broken = refusal("bo", state => {
     add_audit(edit state, "bo", 1)
     state.audits.put(("bo", "1"), audit)
   })
+
+  expect broken == "an audit belongs to the engineer who uploaded it"
 }
 
 test "the only edit to an audit is to finish it" {
+  rule = "the only edit to an audit is to finish it"
   (queued, failed) = (new_audit(0), Audit { ..new_audit(0), status: :failed })
-  expect may_edit(queued, failed)
-  expect not may_edit(failed, queued)
-  expect not may_edit(queued, Audit { ..failed, sender: fake_file("1,1,a") })
+  expect refusal_of_edit(queued, failed) is none
+  expect refusal_of_edit(failed, queued) == rule
+  expect refusal_of_edit(queued, Audit { ..failed, sender: fake_file("1,1,a") }) == rule
 
   done = Audit { ..queued, status: :done(reports.audit([], []).summary, fake_file()) }
-  expect may_edit(queued, done)
-  expect not may_edit(done, failed)
+  expect refusal_of_edit(queued, done) is none
+  expect refusal_of_edit(done, failed) == rule
 }
 
-fn may_edit(was: Audit, now: Audit) -> Bool {
+fn refusal_of_edit(was: Audit, now: Audit) -> Text? {
   var before = State {}
   before.audits.put(("ann", "0"), Private("ann", was))
-  var after = copy before, tx = saved_state.fake_tx("ann", Moment.epoch())
-  after.audits.put(("ann", "0"), Private("ann", now))
-  if now.status is :queued { after.add_inputs(("ann", "0"), "", "") }
-  saved_state.run_rules(before, after, edit tx)
-  tx.broken_rule is none
+  rule_broken(before, "ann", state => {
+    state.audits.put(("ann", "0"), Private("ann", now))
+    if now.status is :queued { state.add_inputs(("ann", "0"), "", "") }
+  })
 }
 
 test "an audit has its inputs exactly while it's queued" {
+  rule = "an audit has its inputs exactly while it's queued"
   (queued, failed) = (new_audit(1), Audit { ..new_audit(0), status: :failed })
-  expect not is_allowed("ann", state => state.audits.put(("ann", "1"), Private("ann", queued)))
-  expect not is_allowed("ann", state => state.audits.put(("ann", "0"), Private("ann", failed)))
-  expect not is_allowed("ann", state => state.audits.remove(("ann", "0")))
+  expect refusal("ann", state => state.audits.put(("ann", "1"), Private("ann", queued))) == rule
+  expect refusal("ann", state => state.audits.put(("ann", "0"), Private("ann", failed))) == rule
+  expect refusal("ann", state => state.audits.remove(("ann", "0"))) == rule
+
+  one_piece_left = refusal("ann", state => {
+    state.audits.remove(("ann", "0"))
+    state.inputs.remove(("ann", "0", each(0, 1)))
+  })
+
+  expect one_piece_left == rule
+}
+
+test "a piece comes with its audit, and stays as it is until that ends" {
+  rule = "a piece comes with its audit, and stays as it is until that ends"
+  user = each("ann", "bo")
+  broken = refusal(user, state => match each(0, 1, 2) {
+    0 => state.inputs.remove(("ann", "0", each(0, 1)))
+    1 => state.inputs.put(("ann", "0", each(0, 1, 2)), piece("ann", "1,1,a"))
+    else => state.inputs.put((user, "no such audit", 0), piece(user, ""))
+  })
+
+  expect broken == rule
+
+  wrong_owner = refusal(user, state => {
+    add_audit(edit state, user, 1)
+    state.inputs.put((user, "1", 0), piece("cy", ""))
+  })
+
+  expect wrong_owner == rule
 }
 
 test "an engineer has at most 10,000 audits" {
-  expect is_allowed("ann", state => for i in 1..10_000 { add_audit(edit state, "ann", i) })
-  expect not is_allowed("ann", state => for i in 1..10_001 { add_audit(edit state, "ann", i) })
+  expect refusal("ann", state => for i in 1..10_000 { add_audit(edit state, "ann", i) }) is none
+  expect refusal("ann", state => for i in 1..10_001 { add_audit(edit state, "ann", i) })
+    == "You have too many audits. Delete some first."
 }
 
 test "a removed member's audits are deleted, and nobody else's are" {
