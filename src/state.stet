@@ -137,20 +137,24 @@ pub State is saved_state.Stored {
     State { audits, inputs, revisions: _ } = after
 
     only_own = audits.all_changes(before.audits, ((owner, _), _, _) => owner == tx.user_id)
-    tx.guard_rule("an engineer can change only their own audits", only_own)
+    kept_only_own = tx.keeps_rule("an engineer can change only their own audits", only_own)
+    proved require kept_only_own
 
     // An audit's owner decides who can read it.
     true_owner = audits.all_new_values(before.audits, row => row.owner, id => id == tx.user_id)
-    tx.guard_rule("an audit belongs to the engineer who uploaded it", true_owner)
+    kept_true_owner = tx.keeps_rule("an audit belongs to the engineer who uploaded it", true_owner)
+    proved require kept_true_owner
 
     writer = access.writer_for(tx)
     only_finished = audits.all_changes(before.audits, (_, old_row, new_row) => {
-      was = access.read_audit(writer, old_row else return true) else return false
-      now = access.read_audit(writer, new_row else return true) else return false
+      (some(old_audit), some(new_audit)) = (old_row, new_row) else return true
+      was = access.read_audit(writer, old_audit) else return false
+      now = access.read_audit(writer, new_audit) else return false
       was == now or was == Audit { ..now, status: :queued }
     })
 
-    tx.guard_rule("the only edit to an audit is to finish it", only_finished)
+    kept_only_finished = tx.keeps_rule("the only edit to an audit is to finish it", only_finished)
+    proved require kept_only_finished
 
     inputs_follow = audits.all_changes(before.audits, (key, _, row) => {
       has_inputs = inputs.count_under(key) > 0
