@@ -61,8 +61,14 @@ pub spec fn lists_payload_changes(flags: [PayloadChange], trace: [Cycle]) -> Boo
     and (every i in 1..flags.size { flags[i - 1].cycle < flags[i].cycle })
 }
 
+pub spec fn count_payload_changes(trace: [Cycle]) -> Int {
+  range_list(1, trace.size)
+    .count(at => follows_stall(trace, at) and trace[at].payload != trace[at - 1].payload)
+}
+
 pub fn payload_changes(trace: [Cycle]) -> List<PayloadChange> {
   claim lists_payload_changes(result, trace)
+  claim result.size == count_payload_changes(trace)
 
   var flags = List<PayloadChange>()
   for cycle in 1..trace.size {
@@ -91,8 +97,13 @@ pub spec fn lists_withdrawals(flags: [Withdrawal], trace: [Cycle]) -> Bool {
     and (every i in 1..flags.size { flags[i - 1].cycle < flags[i].cycle })
 }
 
+pub spec fn count_withdrawals(trace: [Cycle]) -> Int {
+  range_list(1, trace.size).count(at => follows_stall(trace, at) and not trace[at].valid)
+}
+
 pub fn withdrawals(trace: [Cycle]) -> List<Withdrawal> {
   claim lists_withdrawals(result, trace)
+  claim result.size == count_withdrawals(trace)
 
   var flags = List<Withdrawal>()
   for cycle in 1..trace.size {

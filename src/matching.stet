@@ -38,6 +38,29 @@ pub spec fn Matching.accounts_for(self, sent: [Beat], received: [Beat]) -> Bool 
     and (every i in 0..received.size { is_received_as(@received[i], received[i]) })
 }
 
+pub spec fn Sent.cycle(self) -> Int {
+  match self {
+    :matched(it) => it.cycle
+    :dropped(it) => it.cycle
+  }
+}
+
+pub spec fn Received.cycle(self) -> Int {
+  match self {
+    :matched(it) => it.cycle
+    :duplicated(it) => it.cycle
+  }
+}
+
+pub spec fn Matching.is_in_cycle_order(self) -> Bool {
+  (every j in 0..@sent.size {
+    every i in 0..j { @sent[i].cycle() < @sent[j].cycle() }
+  })
+    and (every j in 0..@received.size {
+      every i in 0..j { @received[i].cycle() < @received[j].cycle() }
+    })
+}
+
 // Whether matched beats come in couples, which name each other and have the same payload.
 pub spec fn Matching.is_one_to_one(self) -> Bool {
   (every i in 0..@sent.size {

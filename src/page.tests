@@ -48,6 +48,34 @@ test "the list shows an audit as queued, and then says where data went wrong" wi
   })
 }
 
+// No two of the figures are equal, so one can't be shown in place of another.
+test "the list shows each of a summary's figures and findings" with scenarios {
+  with_server(() => {
+    ann = sign_up("ann")
+    sender = "1,0,e\n1,1,a\n1,1,b\n1,1,c\n1,1,d\n"
+    receiver = "1,1,a\n".repeat(3) + "1,1,b\n1,1,c\n" + "1,0,e\n0,0,f\n".repeat(6)
+    expect gets_done(ann, path_of(upload(ann, "smoke", sender, receiver)))
+
+    list = ann.get("/audit-list").body.words().list().join(" ")
+    expect list.contains("Sent 4, received 5, matched 3, dropped 1, duplicated 2.")
+    expect list.contains("Payload changes: 7. Withdrawals: 6.")
+
+    var findings: List<Text> = [
+      "sender cycle 1: the payload changed during a stall",
+      "sender cycle 4: this beat was dropped",
+      "receiver cycle 1: this beat is a duplicate",
+      "receiver cycle 2: this beat is a duplicate",
+    ]
+
+    for cycle in [6, 8, 10, 12] {
+      findings.push("receiver cycle {cycle}: the payload changed during a stall")
+      findings.push("receiver cycle {cycle}: valid was withdrawn before the beat was accepted")
+    }
+
+    expect list.contains("<ul><li>{findings.join("</li><li>")}</li></ul>")
+  })
+}
+
 test "the list links to older audits" with scenarios {
   with_server(() => {
     ann = sign_up("ann")

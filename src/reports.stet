@@ -2,10 +2,10 @@
 // in a row. These types are sent to clients as they are.
 import json { Json }
 import ./handshake { PayloadChange, Withdrawal }
-import ./matching { Matching }
+import ./matching { Matching, Received, Sent }
 import ./traces { Cycle }
 
-const findings_per_side = 10
+part first_findings
 
 pub data Report is Json {
   summary: Summary,
@@ -53,6 +53,13 @@ pub fn audit(sender: [Cycle], receiver: [Cycle]) -> Report {
   claim summary.matched + summary.duplicated == summary.received
   claim summary.dropped == result.beats.sent.count(fate => fate is :dropped(_))
   claim summary.duplicated == result.beats.received.count(fate => fate is :duplicated(_))
+  claim summary.payload_changes
+    == handshake.count_payload_changes(sender) + handshake.count_payload_changes(receiver)
+  claim summary.withdrawals
+    == handshake.count_withdrawals(sender) + handshake.count_withdrawals(receiver)
+  claim shows_first_findings(
+    summary.first_findings, result.beats, result.sender_flags, result.receiver_flags,
+  )
 
   // An engineer who sees "clean" looks no further.
   claim summary.is_clean
@@ -81,6 +88,8 @@ spec fn holds_every_stall(trace: [Cycle]) -> Bool {
 
 fn flags_in(trace: [Cycle]) -> Flags {
   claim result.describes(trace)
+  claim result.payload_changes.size == handshake.count_payload_changes(trace)
+  claim result.withdrawals.size == handshake.count_withdrawals(trace)
   claim (result.payload_changes.is_empty() and result.withdrawals.is_empty())
     == holds_every_stall(trace)
 
@@ -91,6 +100,10 @@ fn flags_in(trace: [Cycle]) -> Flags {
 }
 
 fn summarize(beats: Matching, sender: Flags, receiver: Flags) -> Summary {
+  proved require beats.is_in_cycle_order()
+    and sender.is_in_cycle_order()
+    and receiver.is_in_cycle_order()
+  claim shows_first_findings(result.first_findings, beats, sender, receiver)
   claim (result.dropped == 0 and result.duplicated == 0) == beats.is_lossless()
 
   dropped = beats.sent.count(fate => fate is :dropped(_))
@@ -108,32 +121,4 @@ fn summarize(beats: Matching, sender: Flags, receiver: Flags) -> Summary {
     withdrawals,
     first_findings: first_findings(beats, sender, receiver),
   }
-}
-
-fn first_findings(beats: Matching, sender: Flags, receiver: Flags) -> List<Finding> {
-  var at_sender = sender.findings(:sender), at_receiver = receiver.findings(:receiver)
-  for fate in beats.sent {
-    if fate is :dropped(beat) {
-      at_sender.push(Finding { side: :sender, cycle: beat.cycle, fault: :dropped })
-    }
-  }
-
-  for fate in beats.received {
-    if fate is :duplicated(beat) {
-      at_receiver.push(Finding { side: :receiver, cycle: beat.cycle, fault: :duplicated })
-    }
-  }
-
-  earliest(at_sender) + earliest(at_receiver)
-}
-
-fn Flags.findings(self, side: Side) -> List<Finding> {
-  @payload_changes.map(flag => Finding { side, cycle: flag.cycle, fault: :payload_changed })
-    + @withdrawals.map(flag => Finding { side, cycle: flag.cycle, fault: :valid_withdrawn })
-}
-
-fn earliest(take findings: List<Finding>) -> List<Finding> {
-  findings.sort_by_int(finding => finding.cycle)
-  findings.truncate(findings_per_side)
-  findings
 }
