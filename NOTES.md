@@ -28,7 +28,8 @@
 - Both sides are checked for payload changes and withdrawals, and each flag names its side.
 - A trace that ends during a stall isn't flagged for it.
 - A beat that's still on its way when the receiver's trace ends is reported as dropped.
-- Among equal beats, the earliest are matched, so it's the later copy that's dropped or duplicated.
+- If either of two equal beats could be matched, with the other matches left as they are, the earlier
+  one is. So it's the later copy that's dropped or duplicated.
 - Payloads are compared without regard to case or leading zeros. An `x` or a `z` equals only itself.
 - A trace may have no cycles. An audit's name may be empty, and has at most 200 bytes.
 - An upload with the same name and traces as one of the engineer's audits gets 200 and that audit,

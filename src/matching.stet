@@ -88,6 +88,27 @@ pub spec fn Matching.keeps_order(self) -> Bool {
   }
 }
 
+// Whether no unmatched beat could take the place of a later, equal beat that's matched. It couldn't
+// if there's another match between the two, since matches keep their order.
+pub spec fn Matching.matches_earliest(self) -> Bool {
+  (every later in 0..@sent.size {
+    every earlier in 0..later {
+      if @sent[earlier] is :dropped(a) and @sent[later] is :matched(b) and a.payload == b.payload {
+        any between in earlier..later { @sent[between] is :matched(_) }
+      }
+    }
+  })
+    and (every later in 0..@received.size {
+      every earlier in 0..later {
+        if @received[earlier] is :duplicated(a)
+            and @received[later] is :matched(b)
+            and a.payload == b.payload {
+          any between in earlier..later { @received[between] is :matched(_) }
+        }
+      }
+    })
+}
+
 pub spec fn Matching.is_lossless(self) -> Bool {
   (every fate in @sent { fate is :matched(_) })
     and (every fate in @received { fate is :matched(_) })
@@ -100,6 +121,7 @@ pub spec fn same_payloads(sent: [Beat], received: [Beat]) -> Bool {
 pub fn match_beats(sent: [Beat], received: [Beat]) -> Matching {
   claim result.accounts_for(sent, received)
   claim result.is_one_to_one() and result.keeps_order()
+  claim result.matches_earliest()
 
   // A good link is never blamed, and a bad one never passes.
   claim result.is_lossless() == same_payloads(sent, received)
@@ -113,9 +135,14 @@ pub fn match_beats(sent: [Beat], received: [Beat]) -> Matching {
 fn follow_guide(sent: [Beat], received: [Beat], guide: [Text]) -> Matching {
   claim result.accounts_for(sent, received)
   claim result.is_one_to_one() and result.keeps_order()
+  claim result.matches_earliest()
   claim result.is_lossless() == same_payloads(sent, received)
 
   var done = Matching { sent: [], received: [] }, matches = 0
+
+  // Where each side's beats since the latest match begin.
+  spec var sent_from = 0
+  spec var received_from = 0
   while done.sent.size < sent.size or done.received.size < received.size {
     invariant done.accounts_for(sent[..done.sent.size], received[..done.received.size])
     invariant if done.is_lossless() {
@@ -125,12 +152,31 @@ fn follow_guide(sent: [Beat], received: [Beat], guide: [Text]) -> Matching {
     // If the sides are the same they stay in step, so the guide is never asked.
     invariant if same_payloads(sent, received) { done.is_lossless() }
 
+    invariant done.matches_earliest()
+    invariant 0 <= sent_from <= done.sent.size and 0 <= received_from <= done.received.size
+    invariant sent_from == 0 or done.sent[sent_from - 1] is :matched(_)
+    invariant received_from == 0 or done.received[received_from - 1] is :matched(_)
+
+    // No beat since the latest match has the next match's payload.
+    invariant if done.sent.size < sent.size and done.received.size < received.size {
+      (offered, arrived) = (sent[done.sent.size].payload, received[done.received.size].payload)
+      is_awaited = guide.get(matches) == offered
+      (every beat in sent[sent_from..done.sent.size] {
+        guide.get(matches) != beat.payload and (is_awaited or beat.payload != arrived)
+      })
+        and (every beat in received[received_from..done.received.size] {
+          is_awaited and beat.payload != offered
+        })
+    }
+
     (s, r) = (done.sent.size, done.received.size)
     if s < sent.size and r < received.size and sent[s].payload == received[r].payload {
       payload = sent[s].payload
       done.sent.push(:matched(Match { cycle: sent[s].cycle, payload, partner: r }))
       done.received.push(:matched(Match { cycle: received[r].cycle, payload, partner: s }))
       matches += 1
+      spec sent_from = s + 1
+      spec received_from = r + 1
     } else if s < sent.size and (r == received.size or guide.get(matches) != sent[s].payload) {
       done.sent.push(:dropped(sent[s]))
     } else {

@@ -45,6 +45,11 @@ test "the later of equal beats is the one that's blamed" {
   expect shown("abcd", "ababcd") == "abcd/abABcd"
 }
 
+test "the earlier of equal beats is blamed if matching it would cost another match" {
+  expect shown("aba", "ba") == "Aba/ba"
+  expect shown("ba", "aba") == "ba/Aba"
+}
+
 test "a corrupted or overtaken beat is both a drop and a duplicate" {
   expect shown("abc", "axc") == "aBc/aXc"
   expect shown("abcd", "bcda") == "Abcd/bcdA"

@@ -45,6 +45,7 @@ pub fn audit(sender: [Cycle], receiver: [Cycle]) -> Report {
   claim result.sender_flags.describes(sender) and result.receiver_flags.describes(receiver)
   claim result.beats.accounts_for(sent, received)
   claim result.beats.is_one_to_one() and result.beats.keeps_order()
+  claim result.beats.matches_earliest()
   claim result.beats.is_lossless() == matching.same_payloads(sent, received)
 
   claim summary.sent == sender.count(it => it.valid and it.ready)
