@@ -3,6 +3,9 @@
 // The library's diff gives up on being exact after 500 differences, and a link that loses every
 // tenth beat has far more. This is Hirschberg's method with 64 items to a word, which is always
 // exact, and takes at most about left.size * right.size / 32 steps.
+import ./textbook { most_in_common }
+
+part subsequence_words
 
 // A number that stands for a payload.
 type Symbol = u32
@@ -27,6 +30,8 @@ pub fn longest_common(left: [Text], right: [Text]) -> List<Text> {
 type Search { masks: List<u64>, found: List<Symbol> = [] }
 
 fn Search.add_longest_common(edit self, whole_left: [Symbol], whole_right: [Symbol]) {
+  proved require is_clear(@masks)
+  claim is_clear(@masks)
   claim terminates
   decreases whole_right.size
 
@@ -50,6 +55,9 @@ fn Search.add_longest_common(edit self, whole_left: [Symbol], whole_right: [Symb
 // Returns where to cut `left`, so that its two parts have the most in common with `front` and
 // `back`.
 fn Search.best_cut(edit self, left: [Symbol], front: [Symbol], back: [Symbol]) -> Int {
+  proved require is_clear(@masks)
+  claim is_clear(@masks)
+
   with_front = @prefix_lengths(left, front)
   with_back = @prefix_lengths(left.reversed(), back.reversed())
   var best = 0
@@ -62,31 +70,123 @@ fn Search.best_cut(edit self, left: [Symbol], front: [Symbol], back: [Symbol]) -
 }
 
 // Returns, for each i up to left.size, the length of the longest subsequence that left[..i] shares
-// with `right`.
-//
-// A bit of `flat` is 1 if its item of `left` doesn't add to that length. For each item of `right`,
-// one long addition moves every 0 down to the earliest match since the 0 before it (Crochemore,
-// Iliopoulos, Pinzon and Reid, 2001). It's done a word at a time, so `carries` links the words.
+// with `right`. That's the last column of the textbook's table, which this works out 64 rows at a
+// time.
 fn Search.prefix_lengths(edit self, left: [Symbol], right: [Symbol]) -> List<Int> {
-  var lengths: List<Int> = [0], length = 0, carries = List.filled(right.size, u8(0))
-  for block in left.chunks(64) {
-    for bit, symbol in block { @masks[symbol] |= u64(1) << bit }
+  proved require is_clear(@masks)
+  claim is_clear(@masks) and @found == old @found
+  claim result.size == left.size + 1
+  claim every row in 0..=left.size { result[row] == cell(left, right, row, right.size) }
 
-    var flat = u64.max_value()
-    for at, symbol in right {
-      mask = @masks[symbol]
-      matches = flat & mask
-      sum = flat +% u64(carries[at]) +% matches
-      carries[at] = u8((matches | (flat & ~sum)) >> 63)
-      flat = sum | (flat & ~mask)
-    }
+  var lengths: List<Int> = [0], carries = List.filled(right.size, u8(0))
+  proof edges_are_zero(left, right)
+  while lengths.size <= left.size {
+    invariant is_clear(@masks) and 1 <= lengths.size <= left.size + 1
+    invariant every row in 0..lengths.size { lengths[row] == cell(left, right, row, right.size) }
+    invariant carries.size == right.size
+    invariant if lengths.size <= left.size { are_gains(carries, left, right, lengths.size - 1) }
+    decreases left.size + 1 - lengths.size
 
-    for bit, symbol in block {
-      @masks[symbol] = 0
-      if ((flat >> bit) & 1) == 0 { length += 1 }
-      lengths.push(length)
+    top = lengths.size - 1
+    block = left[top..min(top + 64, left.size)]
+    set_masks(edit @masks, block)
+    flat = last_column(left, right, top, block.size, @masks, edit carries)
+    clear_masks(edit @masks, block)
+
+    for bit in 0..block.size {
+      invariant lengths.size == top + bit + 1
+      invariant every row in 0..lengths.size { lengths[row] == cell(left, right, row, right.size) }
+
+      proof next_row(left, right, top + bit, right.size)
+      prove has_bit(flat, bit) == is_flat(left, right, top + bit, right.size)
+      lengths.push(lengths[top + bit] + if ((flat >> bit) & 1) == 0 { 1 } else { 0 })
     }
   }
 
   lengths
+}
+
+// Gives each symbol a word that says where it is in the block.
+fn set_masks(edit masks: [u64], block: [Symbol]) {
+  proved require is_clear(masks) and block.size <= 64
+  claim are_masks(masks, block)
+  claim every symbol in 0..masks.size { masks[symbol] == 0 or block.has(Symbol(symbol)) }
+
+  for bit, symbol in block {
+    invariant are_masks(masks, block[..bit])
+
+    masks[symbol] |= u64(1) << bit
+  }
+}
+
+fn clear_masks(edit masks: [u64], block: [Symbol]) {
+  proved require every symbol in 0..masks.size { masks[symbol] == 0 or block.has(Symbol(symbol)) }
+  claim is_clear(masks)
+
+  for symbol in block { masks[symbol] = 0 }
+}
+
+// Takes up to 64 rows, from `top` on, across the whole table. A bit of the result is 1 if its item
+// of `left` doesn't add to the length. `carries` links these rows to those above and below them.
+fn last_column(
+  left: [Symbol],
+  right: [Symbol],
+  top: Int,
+  rows: Int,
+  masks: [u64],
+  edit carries: [u8],
+) -> u64 {
+  proved require 0 <= top and 0 <= rows <= 64 and top + rows <= left.size
+  proved require are_masks(masks, left[top..top + rows]) and are_gains(carries, left, right, top)
+  claim is_column(result, left, right, top, rows, right.size)
+  claim if rows == 64 { are_gains(carries, left, right, top + 64) }
+
+  var flat = u64.max_value()
+  proof edges_are_zero(left, right)
+  for at, symbol in right {
+    invariant is_column(flat, left, right, top, rows, at)
+    invariant every column in at..right.size { carries[column] == gain(left, right, top, column) }
+    invariant if rows == 64 {
+      every column in 0..at { carries[column] == gain(left, right, top + 64, column) }
+    }
+
+    proof next_column(left, right, top, at)
+    (next, carry) = next_word(flat, masks[symbol], carries[at])
+    proof word_moves_on(left, right, top, rows, at, flat, masks[symbol], carries[at], next)
+    (flat, carries[at]) = (next, carry)
+  }
+
+  flat
+}
+
+// One long addition moves every 0 down to the earliest match since the 0 before it (Crochemore,
+// Iliopoulos, Pinzon and Reid, 2001). This does one word of it, and returns that with its carry.
+inline fn next_word(flat: u64, mask: u64, carry: u8) -> (u64, u8) {
+  proved require carry <= 1
+  claim is_next_word(result.0, flat, mask, carry)
+  claim result.1 == if carry_into(64, flat, mask, carry) { 1 } else { 0 }
+
+  matches = flat & mask
+  sum = flat +% u64(carry) +% matches
+  carried_out = matches | (flat & ~sum)
+
+  // The sum's bits are those that a carry would give as it ran along them one at a time.
+  spec carried_in = sum ^ flat ^ matches
+  prove has_bit(carried_in, 0) == (carry == 1) by bits
+  prove every bit in 1..64 { has_bit(carried_in, bit) == has_bit(carried_out, bit - 1) } by bits
+  prove every bit in 0..64 {
+    has_bit(carried_out, bit)
+      == (has_bit(flat, bit) and (has_bit(mask, bit) or has_bit(carried_in, bit)))
+  } by bits
+
+  prove every bit in 0..64 {
+    has_bit(sum | (flat & ~mask), bit)
+      == (has_bit(carried_in, bit) or (has_bit(flat, bit) and not has_bit(mask, bit)))
+  } by bits
+
+  prove every bit in 0..64 {
+    has_bit(carried_in, bit) == carry_into(bit, flat, mask, carry)
+  }
+
+  (sum | (flat & ~mask), u8(carried_out >> 63))
 }
