@@ -3,9 +3,9 @@
 // The library's diff gives up on being exact after 500 differences, and a link that loses every
 // tenth beat has far more. This is Hirschberg's method with 64 items to a word, which is always
 // exact, and takes at most about left.size * right.size / 32 steps.
-import ./textbook { most_in_common }
+import ./textbook { is_common, most_in_common, most_with_cut }
 
-part subsequence_words
+part subsequence_halves, subsequence_words
 
 // A number that stands for a payload.
 type Symbol = u32
@@ -32,40 +32,65 @@ type Search { masks: List<u64>, found: List<Symbol> = [] }
 fn Search.add_longest_common(edit self, whole_left: [Symbol], whole_right: [Symbol]) {
   proved require is_clear(@masks)
   claim is_clear(@masks)
+  claim adds_longest(old @found, @found, whole_left, whole_right)
   claim terminates
   decreases whole_right.size
 
+  spec at_first = @found
   start = whole_left.common_prefix(whole_right)
   @found.extend(start)
   (left, right) = (whole_left[start.size..], whole_right[start.size..])
-  if left.is_empty() or right.is_empty() { return }
+  prove whole_left == start + left and whole_right == start + right
+
+  spec after_start = @found
   if right is [only] {
     if left.has(only) { @found.push(only) }
-    return
+    proof textbook.has_item(only, left)
+    prove right == [only]
+    prove adds_longest(after_start, @found, left, right)
+  } else if not left.is_empty() and not right.is_empty() {
+    half = right.size / 2
+    cut = @best_cut(left, right[..half], right[half..])
+
+    // allow(deep-input): each level halves `right`, so the longest trace takes 18 levels.
+    @add_longest_common(left[..cut], right[..half])
+    spec midway = @found
+    @add_longest_common(left[cut..], right[half..])
+    prove right[..half] + right[half..] == right
+    proof halves_add_up(after_start, midway, @found, left, right[..half], right[half..], cut)
   }
 
-  half = right.size / 2
-  cut = @best_cut(left, right[..half], right[half..])
-
-  // allow(deep-input): each level halves `right`, so the longest trace takes 18 levels.
-  @add_longest_common(left[..cut], right[..half])
-  @add_longest_common(left[cut..], right[half..])
+  proof start_adds_up(at_first, start, @found, left, right)
 }
 
 // Returns where to cut `left`, so that its two parts have the most in common with `front` and
 // `back`.
 fn Search.best_cut(edit self, left: [Symbol], front: [Symbol], back: [Symbol]) -> Int {
   proved require is_clear(@masks)
-  claim is_clear(@masks)
+  claim is_clear(@masks) and @found == old @found
+  claim 0 <= result <= left.size
+  claim most_with_cut(left, front, back, result) >= most_in_common(left, front + back)
 
   with_front = @prefix_lengths(left, front)
   with_back = @prefix_lengths(left.reversed(), back.reversed())
+  prove every cut in 0..=left.size {
+    with_front[cut] + with_back[left.size - cut] == most_with_cut(left, front, back, cut)
+  } by {
+    cells_add_up(left, front, back, cut)
+  }
+
   var best = 0
-  for cut in 1..=left.size {
+  for cut in 1..left.size + 1 {
+    invariant 0 <= best < cut
+    invariant every other in 0..cut {
+      most_with_cut(left, front, back, other) <= most_with_cut(left, front, back, best)
+    }
+
     total = with_front[cut] + with_back[left.size - cut]
     if total > with_front[best] + with_back[left.size - best] { best = cut }
   }
 
+  proof textbook.some_cut_loses_nothing(left, front, back, most_with_cut(left, front, back, best))
   best
 }
 

@@ -26,3 +26,130 @@ pub proof fn last_item_adds_at_most_one(left: [u32], right: [u32]) {
     last_item_adds_at_most_one(left, all_but_last(right))
   }
 }
+
+// Whether `part` is what's left of `whole` once some of its items are taken out.
+pub spec fn is_subsequence<T: Exact + Equal>(part: [T], whole: [T]) -> Bool {
+  claim if result { part.size <= whole.size }
+  decreases whole.size
+
+  if part.size == 0 { return true }
+  if whole.size == 0 { return false }
+  is_subsequence(part, all_but_last(whole))
+    or (part[part.size - 1] == whole[whole.size - 1]
+      and is_subsequence(all_but_last(part), all_but_last(whole)))
+}
+
+pub spec fn is_common<T: Exact + Equal>(part: [T], left: [T], right: [T]) -> Bool {
+  is_subsequence(part, left) and is_subsequence(part, right)
+}
+
+pub proof fn has_itself(whole: [u32]) { claim is_subsequence(whole, whole) }
+
+pub proof fn has_item(item: u32, whole: [u32]) {
+  claim if whole.has(item) { is_subsequence([item], whole) }
+  claim if not whole.has(item) { most_in_common(whole, [item]) == 0 }
+}
+
+pub proof fn join_subsequences(a: [u32], whole_a: [u32], b: [u32], whole_b: [u32]) {
+  require is_subsequence(a, whole_a), is_subsequence(b, whole_b)
+  claim is_subsequence(a + b, whole_a + whole_b)
+}
+
+pub proof fn shared_start_adds_its_size(start: [u32], left: [u32], right: [u32]) {
+  claim most_in_common(start + left, start + right) <= start.size + most_in_common(left, right)
+  decreases left.size + right.size
+
+  if left.size > 0 and right.size > 0 {
+    prove all_but_last(start + left) == start + all_but_last(left)
+    prove all_but_last(start + right) == start + all_but_last(right)
+    shared_start_adds_its_size(start, all_but_last(left), all_but_last(right))
+    shared_start_adds_its_size(start, all_but_last(left), right)
+    shared_start_adds_its_size(start, left, all_but_last(right))
+  }
+}
+
+proof fn joining_loses_nothing(a: [u32], b: [u32], after_a: [u32], after_b: [u32]) {
+  claim most_in_common(a + after_a, b + after_b)
+    >= most_in_common(a, b) + most_in_common(after_a, after_b)
+  decreases after_a.size + after_b.size
+
+  last_item_adds_at_most_one(a + after_a, b + after_b)
+  if after_a.size > 0 {
+    prove all_but_last(a + after_a) == a + all_but_last(after_a)
+    joining_loses_nothing(a, b, all_but_last(after_a), after_b)
+  }
+
+  if after_b.size > 0 {
+    prove all_but_last(b + after_b) == b + all_but_last(after_b)
+    joining_loses_nothing(a, b, after_a, all_but_last(after_b))
+    joining_loses_nothing(a, b, all_but_last(after_a), all_but_last(after_b))
+  }
+}
+
+proof fn reversing_loses_nothing(left: [u32], right: [u32]) {
+  claim most_in_common(left.reversed(), right.reversed()) >= most_in_common(left, right)
+  decreases left.size + right.size
+
+  if left.size > 0 and right.size > 0 {
+    (a, x) = (all_but_last(left), left[left.size - 1..])
+    (b, y) = (all_but_last(right), right[right.size - 1..])
+    prove left.reversed() == x + a.reversed() and right.reversed() == y + b.reversed()
+    reversing_loses_nothing(a, b)
+    reversing_loses_nothing(a, right)
+    reversing_loses_nothing(left, b)
+    joining_loses_nothing(x, y, a.reversed(), b.reversed())
+    joining_loses_nothing(x, [], a.reversed(), right.reversed())
+    joining_loses_nothing([], y, left.reversed(), b.reversed())
+  }
+}
+
+pub proof fn reversing_changes_nothing(left: [u32], right: [u32]) {
+  claim most_in_common(left.reversed(), right.reversed()) == most_in_common(left, right)
+
+  reversing_loses_nothing(left, right)
+  reversing_loses_nothing(left.reversed(), right.reversed())
+  reversed_twice(left)
+  reversed_twice(right)
+}
+
+// How much two lists share if `left` is cut at `cut`, and its parts go with `front` and `back`.
+pub spec fn most_with_cut(left: [u32], front: [u32], back: [u32], cut: Int) -> Int {
+  require 0 <= cut <= left.size
+
+  most_in_common(left[..cut], front) + most_in_common(left[cut..], back)
+}
+
+// This is what Hirschberg's method rests on.
+pub proof fn some_cut_loses_nothing(left: [u32], front: [u32], back: [u32], best: Int) {
+  require every cut in 0..=left.size { most_with_cut(left, front, back, cut) <= best }
+  claim most_in_common(left, front + back) <= best
+  decreases left.size + back.size
+
+  prove most_with_cut(left, front, back, left.size) <= best
+
+  if left.size > 0 and back.size > 0 {
+    (shorter_left, shorter_back) = (all_but_last(left), all_but_last(back))
+    prove all_but_last(front + back) == front + shorter_back
+    is_match = left[left.size - 1] == back[back.size - 1]
+    prove every cut in 0..=shorter_left.size {
+      most_with_cut(shorter_left, front, back, cut) <= best
+        and (not is_match or most_with_cut(shorter_left, front, shorter_back, cut) <= best - 1)
+    } by {
+      prove most_with_cut(left, front, back, cut) <= best
+      prove shorter_left[..cut] == left[..cut] and shorter_left[cut..] == all_but_last(left[cut..])
+      last_item_adds_at_most_one(left[cut..], back)
+    }
+
+    prove every cut in 0..=left.size { most_with_cut(left, front, shorter_back, cut) <= best } by {
+      prove most_with_cut(left, front, back, cut) <= best
+      last_item_adds_at_most_one(left[cut..], back)
+    }
+
+    if is_match {
+      some_cut_loses_nothing(shorter_left, front, shorter_back, best - 1)
+    } else {
+      some_cut_loses_nothing(shorter_left, front, back, best)
+      some_cut_loses_nothing(left, front, shorter_back, best)
+    }
+  }
+}
