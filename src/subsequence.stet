@@ -3,18 +3,18 @@
 // The library's diff gives up on being exact after 500 differences, and a link that loses every
 // tenth beat has far more. This is Hirschberg's method with 64 items to a word, which is always
 // exact, and takes at most about left.size * right.size / 32 steps.
-import ./textbook { is_common, most_in_common, most_with_cut }
+import ./textbook { is_common, is_subsequence, most_in_common, most_with_cut }
 
-part subsequence_halves, subsequence_words
+part subsequence_halves, subsequence_symbols, subsequence_words
 
 // A number that stands for a payload.
 type Symbol = u32
 
 pub fn longest_common(left: [Text], right: [Text]) -> List<Text> {
-  var symbols = Map<Text, Symbol>()
-  for payload in left {
-    if not symbols.has(payload) { symbols.put(payload, Symbol(symbols.size)) }
-  }
+  claim is_common(result, left, right)
+  claim textbook.share_at_most(result.size, left, right)
+
+  symbols = symbols_for(left)
 
   // A payload that's only on the right can't be in the answer.
   left_symbols = left.filter_map(payload => symbols.get(payload))
@@ -23,7 +23,31 @@ pub fn longest_common(left: [Text], right: [Text]) -> List<Text> {
   search.add_longest_common(left_symbols, right_symbols)
 
   payloads = symbols.keys()
-  search.found.map(symbol => payloads[symbol])
+  longest = search.found.map(symbol => payloads[symbol])
+  prove is_common(search.found, as_symbols(left, symbols), as_symbols(right, symbols))
+  proof from_symbols(search.found, longest, left, symbols, payloads)
+  proof from_symbols(search.found, longest, right, symbols, payloads)
+  prove every part: List<Text> {
+    if is_common(part, left, right) { part.size <= longest.size }
+  } by {
+    to_symbols(part, left, symbols)
+    to_symbols(part, right, symbols)
+    textbook.none_is_longer(as_symbols(part, symbols), left_symbols, right_symbols)
+  }
+
+  longest
+}
+
+fn symbols_for(payloads: [Text]) -> Map<Text, Symbol> {
+  claim payloads.all(payload => result.has(payload))
+  claim every at, entry in result.entry_list() { entry.value == at }
+
+  var symbols = Map<Text, Symbol>()
+  for payload in payloads {
+    if not symbols.has(payload) { symbols.put(payload, Symbol(symbols.size)) }
+  }
+
+  symbols
 }
 
 // `masks` has a word for each symbol, which is zero except while `prefix_lengths` is using it.

@@ -1,10 +1,10 @@
 import random
-import ./models { common_length, is_subsequence }
+import ./models
 
 fn expect_longest(left: [Text], right: [Text]) {
   found = longest_common(left, right)
-  expect is_subsequence(found, left) and is_subsequence(found, right)
-  expect found.size == common_length(left, right)
+  expect models.is_subsequence(found, left) and models.is_subsequence(found, right)
+  expect found.size == models.common_length(left, right)
 }
 
 type Payload = a | b | c

@@ -153,3 +153,37 @@ pub proof fn some_cut_loses_nothing(left: [u32], front: [u32], back: [u32], best
     }
   }
 }
+
+proof fn without_last<T: Exact + Equal>(part: [T], whole: [T]) {
+  require is_subsequence(part, whole)
+  claim is_subsequence(all_but_last(part), all_but_last(whole))
+  decreases whole.size
+
+  if part.size > 0 and is_subsequence(part, all_but_last(whole)) {
+    without_last(part, all_but_last(whole))
+  }
+}
+
+pub proof fn none_is_longer(part: [u32], left: [u32], right: [u32]) {
+  require is_common(part, left, right)
+  claim part.size <= most_in_common(left, right)
+  decreases left.size + right.size
+
+  if part.size == 0 { return }
+  if left[left.size - 1] == right[right.size - 1] {
+    without_last(part, left)
+    without_last(part, right)
+    none_is_longer(all_but_last(part), all_but_last(left), all_but_last(right))
+  } else if is_subsequence(part, all_but_last(left)) {
+    none_is_longer(part, all_but_last(left), right)
+  } else {
+    none_is_longer(part, left, all_but_last(right))
+  }
+}
+
+// Whether no list that's a subsequence of both sides has more than `size` items.
+pub spec fn share_at_most(size: Int, left: [Text], right: [Text]) -> Bool {
+  every part: List<Text> {
+    if is_common(part, left, right) { part.size <= size }
+  }
+}
