@@ -1,10 +1,10 @@
 // Matches the beats that were sent with those that were received.
 //
-// A search proposes which payloads got through, and `follow_guide` does the matching. That's proved
-// sound whatever it's told, so a bug in the search could only leave too many beats unmatched.
+// A search finds which payloads got through, and `follow_guide` does the matching.
 import json { Json }
 import ./handshake { Beat }
 import ./subsequence
+import ./textbook { is_common, is_subsequence }
 
 // `partner` is the index of the matching beat in the other side's list.
 pub data Match { cycle: Size, payload: Text, partner: Size }
@@ -118,6 +118,10 @@ pub spec fn same_payloads(sent: [Beat], received: [Beat]) -> Bool {
   sent.size == received.size and every i in 0..sent.size { sent[i].payload == received[i].payload }
 }
 
+pub spec fn payloads(beats: [Beat]) -> [Text] { beats.map(it => it.payload) }
+
+pub spec fn Matching.matched(self) -> Int { @sent.count(fate => fate is :matched(_)) }
+
 pub fn match_beats(sent: [Beat], received: [Beat]) -> Matching {
   claim result.accounts_for(sent, received)
   claim result.is_one_to_one() and result.keeps_order()
@@ -125,6 +129,9 @@ pub fn match_beats(sent: [Beat], received: [Beat]) -> Matching {
 
   // A good link is never blamed, and a bad one never passes.
   claim result.is_lossless() == same_payloads(sent, received)
+
+  // Nor is a link blamed for more than it takes: no longer run of payloads could have got through.
+  claim textbook.share_at_most(result.matched(), payloads(sent), payloads(received))
 
   guide = subsequence.longest_common(sent.map(it => it.payload), received.map(it => it.payload))
   follow_guide(sent, received, guide)
@@ -137,6 +144,7 @@ fn follow_guide(sent: [Beat], received: [Beat], guide: [Text]) -> Matching {
   claim result.is_one_to_one() and result.keeps_order()
   claim result.matches_earliest()
   claim result.is_lossless() == same_payloads(sent, received)
+  claim if is_common(guide, payloads(sent), payloads(received)) { result.matched() >= guide.size }
 
   var done = Matching { sent: [], received: [] }, matches = 0
 
@@ -169,7 +177,19 @@ fn follow_guide(sent: [Beat], received: [Beat], guide: [Text]) -> Matching {
         })
     }
 
+    // The rest of the guide can still be matched.
+    invariant matches == done.matched()
+    invariant if is_common(guide, payloads(sent), payloads(received)) and matches < guide.size {
+      is_common(
+        guide[matches..],
+        payloads(sent)[done.sent.size..],
+        payloads(received)[done.received.size..],
+      )
+    }
+
     (s, r) = (done.sent.size, done.received.size)
+    proof guide_goes_on(guide, matches, payloads(sent), s)
+    proof guide_goes_on(guide, matches, payloads(received), r)
     if s < sent.size and r < received.size and sent[s].payload == received[r].payload {
       payload = sent[s].payload
       done.sent.push(:matched(Match { cycle: sent[s].cycle, payload, partner: r }))
@@ -185,4 +205,18 @@ fn follow_guide(sent: [Beat], received: [Beat], guide: [Text]) -> Matching {
   }
 
   done
+}
+
+proof fn guide_goes_on(guide: [Text], matches: Int, side: [Text], at: Int) {
+  require 0 <= matches, 0 <= at <= side.size
+  claim if matches < guide.size and is_subsequence(guide[matches..], side[at..]) {
+    at < side.size
+      and is_subsequence(guide[matches + 1..], side[at + 1..])
+      and (guide[matches] == side[at] or is_subsequence(guide[matches..], side[at + 1..]))
+  }
+
+  if matches < guide.size and is_subsequence(guide[matches..], side[at..]) {
+    textbook.without_first(guide[matches..], side[at..])
+    prove guide[matches..][1..] == guide[matches + 1..] and side[at..][1..] == side[at + 1..]
+  }
 }

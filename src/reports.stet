@@ -3,6 +3,7 @@
 import json { Json }
 import ./handshake { PayloadChange, Withdrawal }
 import ./matching { Matching, Received, Sent }
+import ./textbook
 import ./traces { Cycle }
 
 part first_findings
@@ -52,6 +53,11 @@ pub fn audit(sender: [Cycle], receiver: [Cycle]) -> Report {
   claim summary.received == receiver.count(it => it.valid and it.ready)
   claim summary.matched + summary.dropped == summary.sent
   claim summary.matched + summary.duplicated == summary.received
+  claim textbook.share_at_most(
+    summary.matched,
+    matching.payloads(sent),
+    matching.payloads(received),
+  )
   claim summary.dropped == result.beats.sent.count(fate => fate is :dropped(_))
   claim summary.duplicated == result.beats.received.count(fate => fate is :duplicated(_))
   claim summary.payload_changes

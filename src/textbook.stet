@@ -181,6 +181,23 @@ pub proof fn none_is_longer(part: [u32], left: [u32], right: [u32]) {
   }
 }
 
+pub proof fn without_first(part: [Text], whole: [Text]) {
+  require is_subsequence(part, whole), part.size > 0
+  claim is_subsequence(part[1..], whole[1..])
+  claim part[0] == whole[0] or is_subsequence(part, whole[1..])
+  decreases whole.size
+
+  shorter = all_but_last(whole)
+  if whole.size == 1 { return }
+  prove all_but_last(whole[1..]) == shorter[1..]
+  if is_subsequence(part, shorter) {
+    without_first(part, shorter)
+  } else if part.size > 1 {
+    prove all_but_last(part[1..]) == all_but_last(part)[1..]
+    without_first(all_but_last(part), shorter)
+  }
+}
+
 // Whether no list that's a subsequence of both sides has more than `size` items.
 pub spec fn share_at_most(size: Int, left: [Text], right: [Text]) -> Bool {
   every part: List<Text> {
