@@ -1,0 +1,166 @@
+// A stand-in for a browser, with just what the page's script uses. It runs the script that the server
+// sent, and takes its forms and ids from the server's HTML. Its requests are real.
+import assert from "node:assert/strict";
+import { setTimeout as sleep } from "node:timers/promises";
+import vm from "node:vm";
+
+const origin = process.env.URL;
+
+const attribute = (tag, name) => tag.match(new RegExp(`\\s${name}="([^"]*)"`))?.[1] ?? null;
+
+const textOf = (html) => html.replace(/<[^>]*>/g, " ").replace(/\s+/g, " ").trim();
+
+// Its tabs share one cookie.
+export class Browser {
+  cookie = "";
+
+  async fetch(address, request = {}) {
+    const headers = { origin, cookie: this.cookie };
+    const reply = await fetch(origin + address, { ...request, headers });
+    this.cookie = reply.headers.get("set-cookie")?.split(";")[0] ?? this.cookie;
+    return reply;
+  }
+}
+
+export class Tab {
+  loads = 0;
+  events = 0; // How many the script has been given.
+  lists = []; // Each list of audits that it has shown, as HTML.
+
+  // A test may replace this, to hold up or break the script's requests.
+  network = (_address, send) => send();
+
+  constructor(browser) {
+    this.browser = browser;
+  }
+
+  async visit(address) {
+    this.close();
+    const html = await (await this.browser.fetch(address)).text();
+    const [, markup, script] = html.match(/^(.*)<script>(.*)<\/script>/s);
+    const page = (this.page = { markup, elements: {}, listeners: {}, left: new AbortController() });
+    for (const [, id] of markup.matchAll(/\sid="([^"]*)"/g)) page.elements[id] = this.#element();
+    this.loads += 1;
+
+    const { signal } = page.left;
+    const send = async (address, request) =>
+      this.network(address, () => this.browser.fetch(address, { ...request, signal }));
+
+    vm.runInNewContext(script, {
+      document: {
+        getElementById: (id) => page.elements[id] ?? null,
+        addEventListener: (name, listener) => (page.listeners[name] = listener),
+      },
+      location: { search: new URL(address, origin).search, assign: (to) => void this.visit(to) },
+      fetch: send,
+      setTimeout: (then, ms) => sleep(ms, null, { signal }).then(then, () => {}),
+      EventSource: eventSource(send, signal, () => (this.events += 1)),
+      FormData: function (form) {
+        const fields = new FormData();
+        for (const [name, value] of form.fields) fields.append(name, value);
+        return fields;
+      },
+      URLSearchParams,
+    });
+
+    return this;
+  }
+
+  #element() {
+    const lists = this.lists;
+    return {
+      textContent: "",
+      html: "",
+      set innerHTML(html) {
+        this.html = html;
+        lists.push(html);
+      },
+    };
+  }
+
+  close() {
+    this.page?.left.abort();
+  }
+
+  get html() {
+    const filled = (tag, id) => tag + this.page.elements[id].html + this.page.elements[id].textContent;
+    return this.page.markup.replace(/<style>.*<\/style>/s, "").replace(/<[^>]* id="([^"]*)"[^>]*>/g, filled);
+  }
+
+  get text() {
+    return textOf(this.html);
+  }
+
+  // Fills in the first form that has this button, and presses it.
+  async press(label, values = {}) {
+    const [form] = this.html.match(/<form.*?<\/form>/gs).filter((it) => it.includes(`>${label}</button>`));
+    assert(form, `there's no button "${label}" in: ${this.text}`);
+    const tag = form.match(/<form[^>]*>/)[0];
+    const button = form.match(new RegExp(`<button[^>]*>${label}<`))[0];
+    const inputs = (form.match(/<input[^>]*>/g) ?? []).map((input) => attribute(input, "name"));
+
+    let isPrevented = false;
+    const handled = this.page.listeners.submit({
+      preventDefault: () => (isPrevented = true),
+      submitter: { getAttribute: (name) => attribute(button, name) },
+      target: {
+        getAttribute: (name) => attribute(tag, name),
+        matches: (selector) => selector === `.${attribute(tag, "class")}`,
+        enctype: attribute(tag, "enctype") ?? "application/x-www-form-urlencoded",
+        fields: inputs.map((name) => [name, values[name] ?? ""]),
+      },
+    });
+
+    assert(isPrevented, "the browser would have sent the form itself");
+    await handled;
+  }
+}
+
+// As the HTML standard says, a stream that breaks is opened again, and one that's refused stays closed.
+function eventSource(send, signal, countEvent) {
+  return class EventSource extends EventTarget {
+    static CONNECTING = 0;
+    static OPEN = 1;
+    static CLOSED = 2;
+    readyState = EventSource.CONNECTING;
+
+    constructor(address) {
+      super();
+      this.#connect(address);
+    }
+
+    async #connect(address) {
+      while (!signal.aborted) {
+        const reply = await send(address).catch(() => null);
+        if (reply) {
+          const isStream = reply.headers.get("content-type")?.startsWith("text/event-stream");
+          if (reply.status !== 200 || !isStream) return this.#fail(EventSource.CLOSED);
+          this.readyState = EventSource.OPEN;
+          await this.#read(reply.body).catch(() => {});
+        }
+
+        this.#fail(EventSource.CONNECTING);
+        await sleep(200);
+      }
+    }
+
+    async #read(body) {
+      let unread = "";
+      for await (const text of body.pipeThrough(new TextDecoderStream())) {
+        const events = (unread + text).split("\n\n");
+        unread = events.pop();
+
+        // A browser drops an event that has no data field.
+        for (const event of events.filter((it) => /^data(:|$)/m.test(it))) {
+          countEvent();
+          this.dispatchEvent(new Event(event.match(/^event: ?(.*)$/m)?.[1] ?? "message"));
+        }
+      }
+    }
+
+    #fail(state) {
+      this.readyState = state;
+      if (!signal.aborted) this.dispatchEvent(new Event("error"));
+    }
+  };
+}
