@@ -1,4 +1,5 @@
-// Scenes about the page. They make the requests that its script would, but don't run the script.
+// Scenes about the page. They make the requests that its script would. test/page.sh runs the
+// script.
 import codec
 import sha256
 import server/scenarios { anonymous, set_disk_fault }

@@ -1,5 +1,5 @@
-// A stand-in for a browser, with just what the page's script uses. It runs the script that the server
-// sent, and takes its forms and ids from the server's HTML. Its requests are real.
+// A stand-in for a browser, with just what the page's script uses. It runs the script that the
+// server sent, and takes its forms and ids from the server's HTML. Its requests are real.
 import assert from "node:assert/strict";
 import { setTimeout as sleep } from "node:timers/promises";
 import vm from "node:vm";
@@ -23,6 +23,7 @@ export class Browser {
 }
 
 export class Tab {
+  #visit; // Aborting it stops the page's requests and timers.
   loads = 0;
   events = 0; // How many the script has been given.
   lists = []; // Each list of audits that it has shown, as HTML.
@@ -36,22 +37,25 @@ export class Tab {
 
   async visit(address) {
     this.close();
+    const { signal } = (this.#visit = new AbortController());
     const html = await (await this.browser.fetch(address)).text();
+    if (signal.aborted) return this; // It was closed, or sent elsewhere, as it loaded.
+
     const [, markup, script] = html.match(/^(.*)<script>(.*)<\/script>/s);
-    const page = (this.page = { markup, elements: {}, listeners: {}, left: new AbortController() });
+    const page = (this.page = { markup, elements: {}, listeners: {} });
     for (const [, id] of markup.matchAll(/\sid="([^"]*)"/g)) page.elements[id] = this.#element();
     this.loads += 1;
 
-    const { signal } = page.left;
     const send = async (address, request) =>
       this.network(address, () => this.browser.fetch(address, { ...request, signal }));
 
+    const assign = (next) => void (signal.aborted || this.visit(next));
     vm.runInNewContext(script, {
       document: {
         getElementById: (id) => page.elements[id] ?? null,
         addEventListener: (name, listener) => (page.listeners[name] = listener),
       },
-      location: { search: new URL(address, origin).search, assign: (to) => void this.visit(to) },
+      location: { search: new URL(address, origin).search, assign },
       fetch: send,
       setTimeout: (then, ms) => sleep(ms, null, { signal }).then(then, () => {}),
       EventSource: eventSource(send, signal, () => (this.events += 1)),
@@ -79,12 +83,13 @@ export class Tab {
   }
 
   close() {
-    this.page?.left.abort();
+    this.#visit?.abort();
   }
 
   get html() {
-    const filled = (tag, id) => tag + this.page.elements[id].html + this.page.elements[id].textContent;
-    return this.page.markup.replace(/<style>.*<\/style>/s, "").replace(/<[^>]* id="([^"]*)"[^>]*>/g, filled);
+    const { markup, elements } = this.page;
+    const filled = (tag, id) => tag + elements[id].html + elements[id].textContent;
+    return markup.replace(/<style>.*<\/style>/s, "").replace(/<[^>]* id="([^"]*)"[^>]*>/g, filled);
   }
 
   get text() {
@@ -93,7 +98,8 @@ export class Tab {
 
   // Fills in the first form that has this button, and presses it.
   async press(label, values = {}) {
-    const [form] = this.html.match(/<form.*?<\/form>/gs).filter((it) => it.includes(`>${label}</button>`));
+    const forms = this.html.match(/<form.*?<\/form>/gs);
+    const form = forms.find((it) => it.includes(`>${label}</button>`));
     assert(form, `there's no button "${label}" in: ${this.text}`);
     const tag = form.match(/<form[^>]*>/)[0];
     const button = form.match(new RegExp(`<button[^>]*>${label}<`))[0];
@@ -116,7 +122,7 @@ export class Tab {
   }
 }
 
-// As the HTML standard says, a stream that breaks is opened again, and one that's refused stays closed.
+// As in a browser, a stream that breaks is opened again, and one that's refused stays closed.
 function eventSource(send, signal, countEvent) {
   return class EventSource extends EventTarget {
     static CONNECTING = 0;

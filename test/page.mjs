@@ -10,6 +10,7 @@ const login = { name: "ann", password: "a long password" };
 const lossy = { sender: new Blob(["1,1,a\n1,1,b\n"]), receiver: new Blob(["1,1,a\n"]) };
 const ann = new Browser();
 let server;
+process.on("exit", () => server.kill("SIGKILL"));
 
 async function until(condition, describe) {
   const deadline = Date.now() + 20_000;
@@ -28,7 +29,7 @@ async function startServer() {
 }
 
 async function killServer() {
-  server.kill("SIGKILL");
+  assert(server.kill("SIGKILL"), "the server had stopped by itself");
   await once(server, "exit");
 }
 
@@ -37,6 +38,35 @@ function newTab(context, browser = ann) {
   const tab = new Tab(browser);
   context.after(() => tab.close());
   return tab;
+}
+
+// Opens a tab, and waits for the list that its first event brings.
+async function openList(context, address = "/", browser = ann) {
+  const tab = await newTab(context, browser).visit(address);
+  await until(() => tab.lists.length > 0, () => "the page never showed a list");
+  return tab;
+}
+
+const lose = () => Promise.reject(new TypeError("the connection broke"));
+const refuse = () => new Response("busy", { status: 503 });
+
+// The tab's next request to this address goes to `answer`, which may pass it on.
+function answerNext(tab, chosen, answer) {
+  tab.network = (address, send) => {
+    if (address !== chosen) return send();
+    tab.network = (_address, send) => send();
+    return answer(send);
+  };
+}
+
+// Uploads a pair from outside any tab, and waits until it has been audited.
+async function audit(name) {
+  const body = new FormData();
+  for (const [field, value] of Object.entries({ name, ...lossy })) body.append(field, value);
+  const { id } = await (await ann.fetch("/audits", { method: "POST", body })).json();
+  const isDone = async () => (await (await ann.fetch(`/audits/${id}`)).json()).status === "done";
+  await until(isDone, () => `the audit "${name}" never finished`);
+  return id;
 }
 
 await startServer();
@@ -67,10 +97,99 @@ await test("a form that's refused or not answered says so", async (context) => {
   await tab.press("Audit", { ...lossy, receiver: new Blob(["1,1,oops"]) });
   await shows(tab, "line 1 of the receiver trace: the payload must be in hex");
 
-  tab.network = (address, send) => (address === "/audits" ? Promise.reject(new TypeError()) : send());
+  answerNext(tab, "/audits", lose);
   await tab.press("Audit", lossy);
   await shows(tab, "The server didn't answer.");
   assert.equal(tab.loads, 1);
+});
+
+await test("each open page shows audits as they finish, without loading again", async (context) => {
+  const tabs = [await openList(context), await openList(context)];
+  for (const name of ["first", "second"]) {
+    await audit(name);
+    for (const tab of tabs) await shows(tab, `${name} Faults found.`);
+  }
+
+  for (const tab of tabs) assert.equal(tab.loads, 1);
+});
+
+await test("a slow list neither hides a newer audit nor replaces it", async (context) => {
+  const tab = newTab(context);
+  let release;
+  answerNext(tab, "/audit-list", async (send) => {
+    const list = await (await send()).text();
+    await new Promise((resume) => (release = resume));
+    return new Response(list);
+  });
+
+  await tab.visit("/");
+  await until(() => release, () => "the page never asked for the list");
+  await audit("late");
+  await until(() => tab.events > 1, () => "the page never heard of the audit");
+  await sleep(1000); // So that the last event comes while the old list is still held up.
+
+  const shown = tab.lists.length;
+  release();
+  await until(() => tab.lists.length > shown, () => "the page stopped showing lists");
+  await shows(tab, "late Faults found.");
+  const hasLate = tab.lists.map((list) => list.includes("<h2>late</h2>"));
+  assert.deepEqual(hasLate, hasLate.toSorted());
+});
+
+for (const [what, fail] of [["lost", lose], ["refused", refuse]]) {
+  await test(`a list that's ${what} is fetched again, with no further event`, async (context) => {
+    await audit(`${what} list`);
+    const tab = newTab(context);
+    answerNext(tab, "/audit-list", fail);
+    await shows(await tab.visit("/"), `${what} list Faults found.`);
+    assert.deepEqual({ events: tab.events, lists: tab.lists.length }, { events: 1, lists: 1 });
+  });
+}
+
+await test("the page goes on updating after the server crashes", async (context) => {
+  const tab = await openList(context);
+  await killServer();
+  await startServer();
+  await audit("restarted");
+  await shows(tab, "restarted Faults found.");
+  assert.equal(tab.loads, 1);
+});
+
+await test("the page listens again after its stream is refused", async (context) => {
+  const tab = newTab(context);
+  answerNext(tab, "/events", refuse);
+  await shows(await tab.visit("/"), "Faults found.");
+  await audit("refused stream");
+  await shows(tab, "refused stream Faults found.");
+});
+
+await test("a page of older audits stays on them as it updates", async (context) => {
+  const id = await audit("earlier run");
+  await audit("later run");
+  const { next } = await (await ann.fetch("/audits?limit=1")).json();
+  const tab = await openList(context, `/?from=${next}`);
+  await shows(tab, "earlier run");
+
+  await ann.fetch(`/audits/${id}`, { method: "DELETE" });
+  await until(() => !tab.text.includes("earlier run"), () => `it still shows: ${tab.text}`);
+  assert(!tab.lists.some((list) => list.includes("later run")));
+});
+
+await test("an address that the list refuses leads back to the newest audits", async (context) => {
+  await audit("newest");
+  await shows(await newTab(context).visit("/?limit=0"), "newest Faults found.");
+});
+
+await test("a page whose session has ended goes back to the login form", async (context) => {
+  const browser = new Browser();
+  await browser.fetch("/login", { method: "POST", body: new URLSearchParams(login) });
+  const tab = await openList(context, "/", browser);
+  await browser.fetch("/logout", { method: "POST" });
+
+  // The server might otherwise take half a minute to end the stream.
+  await killServer();
+  await startServer();
+  await shows(tab, "Log in");
 });
 
 await killServer();
