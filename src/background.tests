@@ -3,7 +3,7 @@ import json
 import random
 import tasks
 import server/scenarios {
-  TestClient, becomes_true, count_files_containing, kill, set_disk_fault, start, wait,
+  TestClient, becomes_true, checkpoint, count_files_containing, kill, set_disk_fault, start, wait,
 }
 import ./clients { gets_done, path_of, sign_up, upload }
 import ./main
@@ -155,6 +155,23 @@ test "an audit that's deleted while it runs doesn't come back, and leaves no rep
     expect ann.get("/audits").int_at("audits.size") == 0
     expect count_files_containing(report_text) == 0
     expect upload_lossy(ann, "again").status() == 202
+  })
+}
+
+test "an engineer who leaves while an audit runs leaves no report, and no work" with scenarios {
+  with_server(() => {
+    ann = sign_up("ann")
+    set_disk_fault(:slow(1s))
+    _ = upload_lossy(ann, "smoke")
+    expect becomes_true(1s, () => count_files_containing(report_text) == 1)
+    expect ann.delete("/me").status() == 204
+
+    set_disk_fault(:ok)
+    wait(1m)
+    since = checkpoint()
+    wait(1m)
+    expect count_files_containing(report_text) == 0
+    expect not since.was_logged("will be tried again")
   })
 }
 

@@ -81,6 +81,42 @@ test "a full quota refuses uploads, but never an accepted audit's report" with s
   })
 }
 
+test "uploads that come together can't share the last of a quota" with scenarios {
+  scenarios.run(main, settings: ["QUOTA_BYTES=12"], () => {
+    ann = sign_up("ann")
+    statuses = simulate(only: [], () => {
+      tasks.map_index(3, i => upload(ann, "run {i}", one_beat, one_beat).status())
+    })
+
+    expect statuses.sorted() == [202, 403, 403]
+  })
+}
+
+// A page only fetches the list at an event, so the list that it fetches last must have them all.
+test "however audits that finish together are ordered, a page ends up with them all"
+    with scenarios {
+  with_server(() => {
+    ann = sign_up("ann")
+    events = ann.stream("/events")
+    (_, shown) = simulate(
+      only: [],
+      () => tasks.all(
+        () => tasks.map_index(3, i => upload(ann, "run {i}", one_beat, one_beat)),
+        () => {
+          var list = ""
+          loop {
+            event = events.next(5s)
+            if event.end is :gave_up { return list }
+            if event.contains("changed") { list = ann.get("/audit-list").body }
+          }
+        },
+      ),
+    )
+
+    expect shown.count("Clean.") == 3
+  })
+}
+
 test "an engineer's streams hear of each change to their audits, and nobody else's do"
     with scenarios {
   with_server(() => {
