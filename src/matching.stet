@@ -160,8 +160,6 @@ fn follow_guide(sent: [Beat], received: [Beat], guide: [Text]) -> Matching {
     // If the sides are the same they stay in step, so the guide is never asked.
     invariant if same_payloads(sent, received) { done.is_lossless() }
 
-    invariant done.matches_earliest()
-    invariant 0 <= sent_from <= done.sent.size and 0 <= received_from <= done.received.size
     invariant sent_from == 0 or done.sent[sent_from - 1] is :matched(_)
     invariant received_from == 0 or done.received[received_from - 1] is :matched(_)
 
@@ -217,6 +215,5 @@ proof fn guide_goes_on(guide: [Text], matches: Int, side: [Text], at: Int) {
 
   if matches < guide.size and is_subsequence(guide[matches..], side[at..]) {
     textbook.without_first(guide[matches..], side[at..])
-    prove guide[matches..][1..] == guide[matches + 1..] and side[at..][1..] == side[at + 1..]
   }
 }

@@ -87,11 +87,6 @@ fn cut_into_pieces(sender: [u8], receiver: [u8]) -> List<TracePair> {
 
   var pieces = List<TracePair>()
   for number in 0..max(sender.size, receiver.size) / piece_bytes + 1 {
-    spec cut = number * piece_bytes
-
-    invariant pieces.flat_map(piece => piece.sender) == sender[..min(cut, sender.size)]
-    invariant pieces.flat_map(piece => piece.receiver) == receiver[..min(cut, receiver.size)]
-
     piece = TracePair { sender: piece_of(sender, number), receiver: piece_of(receiver, number) }
     pieces.push(piece)
   }

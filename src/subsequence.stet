@@ -24,7 +24,6 @@ pub fn longest_common(left: [Text], right: [Text]) -> List<Text> {
 
   payloads = symbols.keys()
   longest = search.found.map(symbol => payloads[symbol])
-  prove is_common(search.found, as_symbols(left, symbols), as_symbols(right, symbols))
   proof from_symbols(search.found, longest, left, symbols, payloads)
   proof from_symbols(search.found, longest, right, symbols, payloads)
   prove every part: List<Text> {
@@ -64,14 +63,11 @@ fn Search.add_longest_common(edit self, whole_left: [Symbol], whole_right: [Symb
   start = whole_left.common_prefix(whole_right)
   @found.extend(start)
   (left, right) = (whole_left[start.size..], whole_right[start.size..])
-  prove whole_left == start + left and whole_right == start + right
 
   spec after_start = @found
   if right is [only] {
     if left.has(only) { @found.push(only) }
     proof textbook.has_item(only, left)
-    prove right == [only]
-    prove adds_longest(after_start, @found, left, right)
   } else if not left.is_empty() and not right.is_empty() {
     half = right.size / 2
     cut = @best_cut(left, right[..half], right[half..])
@@ -80,7 +76,6 @@ fn Search.add_longest_common(edit self, whole_left: [Symbol], whole_right: [Symb
     @add_longest_common(left[..cut], right[..half])
     spec midway = @found
     @add_longest_common(left[cut..], right[half..])
-    prove right[..half] + right[half..] == right
     proof halves_add_up(after_start, midway, @found, left, right[..half], right[half..], cut)
   }
 
@@ -105,11 +100,6 @@ fn Search.best_cut(edit self, left: [Symbol], front: [Symbol], back: [Symbol]) -
 
   var best = 0
   for cut in 1..left.size + 1 {
-    invariant 0 <= best < cut
-    invariant every other in 0..cut {
-      most_with_cut(left, front, back, other) <= most_with_cut(left, front, back, best)
-    }
-
     total = with_front[cut] + with_back[left.size - cut]
     if total > with_front[best] + with_back[left.size - best] { best = cut }
   }
@@ -128,11 +118,8 @@ fn Search.prefix_lengths(edit self, left: [Symbol], right: [Symbol]) -> List<Int
   claim every row in 0..=left.size { result[row] == cell(left, right, row, right.size) }
 
   var lengths: List<Int> = [0], carries = List.filled(right.size, u8(0))
-  proof edges_are_zero(left, right)
   while lengths.size <= left.size {
-    invariant is_clear(@masks) and 1 <= lengths.size <= left.size + 1
     invariant every row in 0..lengths.size { lengths[row] == cell(left, right, row, right.size) }
-    invariant carries.size == right.size
     invariant if lengths.size <= left.size { are_gains(carries, left, right, lengths.size - 1) }
     decreases left.size + 1 - lengths.size
 
@@ -144,10 +131,8 @@ fn Search.prefix_lengths(edit self, left: [Symbol], right: [Symbol]) -> List<Int
 
     for bit in 0..block.size {
       invariant lengths.size == top + bit + 1
-      invariant every row in 0..lengths.size { lengths[row] == cell(left, right, row, right.size) }
 
       proof next_row(left, right, top + bit, right.size)
-      prove has_bit(flat, bit) == is_flat(left, right, top + bit, right.size)
       lengths.push(lengths[top + bit] + if ((flat >> bit) & 1) == 0 { 1 } else { 0 })
     }
   }
@@ -161,11 +146,7 @@ fn set_masks(edit masks: [u64], block: [Symbol]) {
   claim are_masks(masks, block)
   claim every symbol in 0..masks.size { masks[symbol] == 0 or block.has(Symbol(symbol)) }
 
-  for bit, symbol in block {
-    invariant are_masks(masks, block[..bit])
-
-    masks[symbol] |= u64(1) << bit
-  }
+  for bit, symbol in block { masks[symbol] |= u64(1) << bit }
 }
 
 fn clear_masks(edit masks: [u64], block: [Symbol]) {
@@ -191,13 +172,10 @@ fn last_column(
   claim if rows == 64 { are_gains(carries, left, right, top + 64) }
 
   var flat = u64.max_value()
-  proof edges_are_zero(left, right)
   for at, symbol in right {
+    // `flat` is this column, and the carries that are left are the gains along the row above it.
     invariant is_column(flat, left, right, top, rows, at)
-    invariant every column in at..right.size { carries[column] == gain(left, right, top, column) }
-    invariant if rows == 64 {
-      every column in 0..at { carries[column] == gain(left, right, top + 64, column) }
-    }
+      and every column in at..right.size { carries[column] == gain(left, right, top, column) }
 
     proof next_column(left, right, top, at)
     (next, carry) = next_word(flat, masks[symbol], carries[at])
@@ -221,16 +199,10 @@ inline fn next_word(flat: u64, mask: u64, carry: u8) -> (u64, u8) {
 
   // The sum's bits are those that a carry would give as it ran along them one at a time.
   spec carried_in = sum ^ flat ^ matches
-  prove has_bit(carried_in, 0) == (carry == 1) by bits
   prove every bit in 1..64 { has_bit(carried_in, bit) == has_bit(carried_out, bit - 1) } by bits
   prove every bit in 0..64 {
     has_bit(carried_out, bit)
       == (has_bit(flat, bit) and (has_bit(mask, bit) or has_bit(carried_in, bit)))
-  } by bits
-
-  prove every bit in 0..64 {
-    has_bit(sum | (flat & ~mask), bit)
-      == (has_bit(carried_in, bit) or (has_bit(flat, bit) and not has_bit(mask, bit)))
   } by bits
 
   prove every bit in 0..64 {

@@ -24,8 +24,9 @@ proof fn halves_add_up(
   claim adds_longest(before, after, left, front + back)
 
   (first, second) = (midway[before.size..], after[midway.size..])
-  prove after[before.size..] == first + second and left == left[..cut] + left[cut..]
   textbook.join_subsequences(first, left[..cut], second, left[cut..])
+
+  // The same goes for the other side.
   textbook.join_subsequences(first, front, second, back)
 }
 
@@ -40,9 +41,10 @@ proof fn start_adds_up(
   claim adds_longest(before, after, start + left, start + right)
 
   rest = after[before.size + start.size..]
-  prove after[before.size..] == start + rest
   textbook.has_itself(start)
   textbook.join_subsequences(start, start, rest, left)
+
+  // The same goes for the other side.
   textbook.join_subsequences(start, start, rest, right)
   textbook.shared_start_adds_its_size(start, left, right)
 }
@@ -52,8 +54,6 @@ proof fn cells_add_up(left: [Symbol], front: [Symbol], back: [Symbol], cut: Int)
   claim most_with_cut(left, front, back, cut)
     == cell(left, front, cut, front.size)
       + cell(left.reversed(), back.reversed(), left.size - cut, back.size)
-
-  prove left.reversed()[..left.size - cut] == left[cut..].reversed()
 
   textbook.reversing_changes_nothing(left[cut..], back)
 }

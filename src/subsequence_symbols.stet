@@ -27,7 +27,6 @@ proof fn to_symbols(part: [Text], whole: [Text], symbols: Map<Text, Symbol>) {
   decreases whole.size
 
   if part.size == 0 { return }
-  last_symbol(part, symbols)
   last_symbol(whole, symbols)
   if is_subsequence(part, textbook.all_but_last(whole)) {
     to_symbols(part, textbook.all_but_last(whole), symbols)

@@ -66,11 +66,6 @@ spec fn is_clear(masks: [u64]) -> Bool {
   every mask in masks { mask == 0 }
 }
 
-proof fn edges_are_zero(left: [Symbol], right: [Symbol]) {
-  claim every row in 0..=left.size { cell(left, right, row, 0) == 0 }
-  claim every column in 0..=right.size { cell(left, right, 0, column) == 0 }
-}
-
 proof fn next_row(left: [Symbol], right: [Symbol], row: Int, column: Int) {
   require 0 <= row < left.size, 0 <= column <= right.size
   claim 0 <= cell(left, right, row + 1, column) - cell(left, right, row, column) <= 1
@@ -98,12 +93,6 @@ proof fn next_cell(left: [Symbol], right: [Symbol], row: Int, column: Int) {
 
   next_row(left, right, row, column)
   next_column(left, right, row, column)
-  prove cell(left, right, row + 1, column + 1)
-    == if is_match {
-      cell(left, right, row, column) + 1
-    } else {
-      max(cell(left, right, row, column + 1), cell(left, right, row + 1, column))
-    }
 }
 
 proof fn carries_are_gains(
@@ -153,7 +142,6 @@ proof fn word_moves_on(
   claim gain(left, right, top + rows, column)
     == if carry_into(rows, flat, mask, carry) { 1 } else { 0 }
 
-  carries_are_gains(left, right, top, rows, column, flat, mask, carry, rows)
   prove every bit in 0..rows {
     has_bit(next, bit) == is_flat(left, right, top + bit, column + 1)
   } by {

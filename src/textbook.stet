@@ -60,8 +60,6 @@ pub proof fn shared_start_adds_its_size(start: [u32], left: [u32], right: [u32])
   decreases left.size + right.size
 
   if left.size > 0 and right.size > 0 {
-    prove all_but_last(start + left) == start + all_but_last(left)
-    prove all_but_last(start + right) == start + all_but_last(right)
     shared_start_adds_its_size(start, all_but_last(left), all_but_last(right))
     shared_start_adds_its_size(start, all_but_last(left), right)
     shared_start_adds_its_size(start, left, all_but_last(right))
@@ -74,13 +72,9 @@ proof fn joining_loses_nothing(a: [u32], b: [u32], after_a: [u32], after_b: [u32
   decreases after_a.size + after_b.size
 
   last_item_adds_at_most_one(a + after_a, b + after_b)
-  if after_a.size > 0 {
-    prove all_but_last(a + after_a) == a + all_but_last(after_a)
-    joining_loses_nothing(a, b, all_but_last(after_a), after_b)
-  }
+  if after_a.size > 0 { joining_loses_nothing(a, b, all_but_last(after_a), after_b) }
 
   if after_b.size > 0 {
-    prove all_but_last(b + after_b) == b + all_but_last(after_b)
     joining_loses_nothing(a, b, after_a, all_but_last(after_b))
     joining_loses_nothing(a, b, all_but_last(after_a), all_but_last(after_b))
   }
@@ -106,10 +100,7 @@ proof fn reversing_loses_nothing(left: [u32], right: [u32]) {
 pub proof fn reversing_changes_nothing(left: [u32], right: [u32]) {
   claim most_in_common(left.reversed(), right.reversed()) == most_in_common(left, right)
 
-  reversing_loses_nothing(left, right)
   reversing_loses_nothing(left.reversed(), right.reversed())
-  reversed_twice(left)
-  reversed_twice(right)
 }
 
 // How much two lists share if `left` is cut at `cut`, and its parts go with `front` and `back`.
@@ -125,23 +116,16 @@ pub proof fn some_cut_loses_nothing(left: [u32], front: [u32], back: [u32], best
   claim most_in_common(left, front + back) <= best
   decreases left.size + back.size
 
-  prove most_with_cut(left, front, back, left.size) <= best
-
   if left.size > 0 and back.size > 0 {
     (shorter_left, shorter_back) = (all_but_last(left), all_but_last(back))
-    prove all_but_last(front + back) == front + shorter_back
     is_match = left[left.size - 1] == back[back.size - 1]
+
+    // Without the last item of `left`, no cut does better. If that item was a match, each does
+    // worse.
     prove every cut in 0..=shorter_left.size {
       most_with_cut(shorter_left, front, back, cut) <= best
         and (not is_match or most_with_cut(shorter_left, front, shorter_back, cut) <= best - 1)
     } by {
-      prove most_with_cut(left, front, back, cut) <= best
-      prove shorter_left[..cut] == left[..cut] and shorter_left[cut..] == all_but_last(left[cut..])
-      last_item_adds_at_most_one(left[cut..], back)
-    }
-
-    prove every cut in 0..=left.size { most_with_cut(left, front, shorter_back, cut) <= best } by {
-      prove most_with_cut(left, front, back, cut) <= best
       last_item_adds_at_most_one(left[cut..], back)
     }
 
@@ -172,7 +156,6 @@ pub proof fn none_is_longer(part: [u32], left: [u32], right: [u32]) {
   if part.size == 0 { return }
   if left[left.size - 1] == right[right.size - 1] {
     without_last(part, left)
-    without_last(part, right)
     none_is_longer(all_but_last(part), all_but_last(left), all_but_last(right))
   } else if is_subsequence(part, all_but_last(left)) {
     none_is_longer(part, all_but_last(left), right)
@@ -189,11 +172,9 @@ pub proof fn without_first(part: [Text], whole: [Text]) {
 
   shorter = all_but_last(whole)
   if whole.size == 1 { return }
-  prove all_but_last(whole[1..]) == shorter[1..]
   if is_subsequence(part, shorter) {
     without_first(part, shorter)
   } else if part.size > 1 {
-    prove all_but_last(part[1..]) == all_but_last(part)[1..]
     without_first(all_but_last(part), shorter)
   }
 }
