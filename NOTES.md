@@ -18,8 +18,8 @@
    both. A match joins one sent beat to one received beat with the same payload.
 4. If what was received isn't what was sent, I'm told. My link is never blamed for more drops and
    duplicates than it takes to explain the traces.
-5. An upload that was accepted gets its audit, even if the server crashes. What's audited is byte for
-   byte what was uploaded, and a finished audit never changes.
+5. An upload that was accepted gets its audit, even if the server crashes. What's audited is byte
+   for byte what was uploaded, and a finished audit never changes.
 6. Nobody else can see or change my traces and audits, and my audit never waits for their whole
    backlog.
 7. My open page hears of every audit of mine that finishes.
@@ -28,8 +28,8 @@
 - Both sides are checked for payload changes and withdrawals, and each flag names its side.
 - A trace that ends during a stall isn't flagged for it.
 - A beat that's still on its way when the receiver's trace ends is reported as dropped.
-- If either of two equal beats could be matched, with the other matches left as they are, the earlier
-  one is. So it's the later copy that's dropped or duplicated.
+- If either of two equal beats could be matched, with the other matches left as they are, the
+  earlier one is. So it's the later copy that's dropped or duplicated.
 - Payloads are compared without regard to case or leading zeros. An `x` or a `z` equals only itself.
 - A trace may have no cycles. An audit's name may be empty, and has at most 200 bytes.
 - An upload with the same name and traces as one of the engineer's audits gets 200 and that audit,

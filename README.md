@@ -59,23 +59,45 @@ For any two traces, once they've been read:
 - A beat is listed exactly when valid and ready are both high, once and in order. The counts of sent
   and received beats equal the number of such cycles.
 - A payload change is flagged exactly when a cycle follows a stall and has another payload. A
-  withdrawal is flagged exactly when a cycle follows a stall and has valid low.
+  withdrawal is flagged exactly when a cycle follows a stall and has valid low. The summary's count
+  of each is the number of such cycles on both sides together.
 - Every sent beat is either matched or dropped, and every received beat is either matched or
   duplicated. Matches are one to one, in order, and between equal payloads, and the summary's counts
   of matched, dropped and duplicated beats add up.
+- As many beats are matched as can be in order, so a link is never blamed for more drops and
+  duplicates than it takes.
+- No dropped or duplicated beat could take the place of a later, equal beat that's matched, with the
+  other matches left as they are.
 - Nothing is dropped or duplicated exactly when both sides accepted the same payloads in the same
   order. An audit is called clean exactly when that's so and both sides held every stalled beat.
+- The summary's first findings are the sender's and then the receiver's, each in order of cycle.
+  All are in the report, and none is repeated. A side shows them all, or its earliest ten.
 
-It's also proved that a stored audit can only be opened for its owner, apart from the traces that a
-worker reads. That trusts sign-in and the store, and doesn't follow what's done with it afterward.
+Those proofs are about the report that an audit returns. They don't show that it returns in time or
+without a panic, and they stop before the report becomes JSON or a page.
 
-**Checked on every change to an audit's row:** only its owner makes it, the only edit is to finish
-it, it's only queued along with traces for its worker, and an engineer has at most 10,000.
+For every route and worker, trusting sign-in and the store:
+- An audit's row is only added, changed or deleted on its owner's behalf, and the only edit is to
+  finish it. So a finished audit never changes.
+- A stored audit can only be opened for its owner, apart from the traces that a worker reads. The
+  proof doesn't follow what's done with it afterward.
 
-**Only tested:** storing and reading traces, and writing reports; that as many beats are matched as
-can be; the summary's counts of flags and its first findings; that an accepted upload is audited
-despite crashes and disk faults; turns between engineers; quotas; events; the page's HTML; and that
-no route shows one engineer another's data.
+It's also proved that the pieces that a pair is cut into for its worker add up to both traces.
+Storing them and reading them back aren't proved.
 
-**Not tested:** the page's script, src/dashboard.js, has never been run in a browser. Only the
-requests that it makes are tested.
+**Checked as the server runs:**
+- An audit is only marked done if the bytes that were audited have the same SHA-256 hashes as the
+  uploaded traces.
+- At every change, an audit has pieces exactly while it's queued. They're added with it, and none is
+  changed or removed until it ends. An engineer has at most 10,000 audits.
+
+**Only tested:** storing and parsing traces; writing reports, and the page's HTML; that an accepted
+upload is audited despite crashes and disk faults; turns between engineers; quotas, and that a
+deleted audit gives all of its share back; events; and that no route shows one engineer another's
+data.
+
+The page's script, src/dashboard.js, is tested by test/page.sh, against the built server: its forms,
+and that the list updates itself despite slow or failed requests and a restart. That uses a small
+stand-in for a browser, and is skipped unless `nodejs` (20 or later) is on the PATH.
+
+**Not tested:** the page in a real browser, and so how it looks.
