@@ -3,7 +3,8 @@ import json
 import random
 import tasks
 import server/scenarios {
-  TestClient, becomes_true, checkpoint, count_files_containing, kill, set_disk_fault, start, wait,
+  TestClient, becomes_true, checkpoint, count_files_containing, day, kill, set_disk_fault, start,
+  wait,
 }
 import ./clients { gets_done, path_of, sign_up, upload }
 import ./main
@@ -172,6 +173,28 @@ test "an engineer who leaves while an audit runs leaves no report, and no work" 
     wait(1m)
     expect count_files_containing(report_text) == 0
     expect not since.was_logged("will be tried again")
+  })
+}
+
+test "an engineer who leaves with a backlog has all of it erased, even across a crash"
+    with scenarios {
+  with_server(() => {
+    (ann, bo) = (sign_up("ann"), sign_up("bo"))
+    bos = path_of(upload_lossy(bo, "smoke"))
+    set_disk_fault(:slow(200ms))
+    _ = tasks.map_index(20, i => upload(ann, "run {i}", "1,1,5e4d\n", ""))
+    expect count_with_status(ann, "queued") >= 10
+    expect ann.delete("/me").status() == 204
+
+    wait(1s)
+    crashes = each(false, true)
+    if crashes { kill() }
+    set_disk_fault(:ok)
+    if crashes { start([]) }
+
+    wait(day + 1h)
+    expect count_files_containing("1,1,5e4d") == 0 and count_files_containing(`"5e4d"`) == 0
+    expect bo.get("{bos}/report").int_at("summary.dropped") == 1
   })
 }
 

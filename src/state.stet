@@ -173,6 +173,16 @@ pub State is saved_state.Stored {
       inputs_are_fixed,
     )
 
+    // Every other writer waits for a change, and the largest pair's pieces take about half a
+    // second.
+    var touched = 0
+    _ = audits.all_changes(before.audits, (_, _, _) => {
+      touched += 1
+      true
+    })
+
+    tx.guard_rule("a change touches at most one audit", touched <= 1)
+
     count = audits.count_under(tx.user_id)
     tx.guard_rule(
       "an engineer has at most 10,000 audits",

@@ -116,9 +116,26 @@ test "a piece comes with its audit, and stays as it is until that ends" {
   expect wrong_owner == rule
 }
 
+test "a change touches at most one audit" {
+  broken = refusal("ann", state => {
+    add_audit(edit state, "ann", 1)
+    if each(false, true) {
+      add_audit(edit state, "ann", 2)
+    } else {
+      remove_audit(edit state, "ann")
+    }
+  })
+
+  expect broken == "a change touches at most one audit"
+}
+
 test "an engineer has at most 10,000 audits" {
-  expect refusal("ann", state => for i in 1..10_000 { add_audit(edit state, "ann", i) }) is none
-  expect refusal("ann", state => for i in 1..10_001 { add_audit(edit state, "ann", i) })
+  var before = State {}
+  for i in 1..10_000 { add_audit(edit before, "ann", i) }
+  expect rule_broken(before, "ann", state => add_audit(edit state, "ann", 10_000)) is none
+
+  add_audit(edit before, "ann", 10_000)
+  expect rule_broken(before, "ann", state => add_audit(edit state, "ann", 10_001))
     == "You have too many audits. Delete some first."
 }
 
