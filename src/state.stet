@@ -105,12 +105,14 @@ pub fn State.remove_inputs(edit self, key: AuditKey) {
 
 pub fn State.revision(self, engineer: Str) -> Text { @revisions.get(engineer) else "" }
 
-// Deletes a removed member's audits, and so their files. The library calls it as that member.
-pub fn State.remove_member(edit self, edit tx: Tx, _member_id: Str) {
+// Deletes one of a removed member's audits, and so its files. The library calls it as that member,
+// until it returns false.
+pub fn State.clean_up_member(edit self, edit tx: Tx, _member_id: Str) -> Bool {
   // A new table won't compile until it's listed here.
   State { audits: _, inputs: _, revisions: _ } = self
-  for (key, _) in @audits.remove_range(:under(tx.user_id)) { @remove_inputs(key) }
+  for (key, _) in @audits.remove_range(:under(tx.user_id), limit: 1) { @remove_inputs(key) }
   @revisions.remove(tx.user_id)
+  @audits.count_under(tx.user_id) > 0
 }
 
 pub State is saved_state.Stored {

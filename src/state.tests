@@ -142,7 +142,9 @@ test "an engineer has at most 10,000 audits" {
 test "a removed member's audits are deleted, and nobody else's are" {
   var state = State {}, tx = saved_state.fake_tx("ann", Moment.epoch())
   for owner in ["ann", "bo"] { add_audit(edit state, owner, 0) }
-  state.remove_member(edit tx, "ann")
+  add_audit(edit state, "ann", 1)
+  expect state.clean_up_member(edit tx, "ann")
+  expect not state.clean_up_member(edit tx, "ann")
   expect state.audits.size() == 1 and state.audits.has(("bo", "0"))
   expect state.inputs.size() == 1 and state.inputs.has(("bo", "0", 0))
 }
