@@ -52,9 +52,14 @@ expect "$(as_ann -N --max-time 2 "$URL/events" 2>/dev/null || true)" changed
 { cat sender.csv; echo 0,0,0; } >too_long.csv
 expect "$(upload too_long.csv receiver.csv)" 'line 250001 of the sender trace'
 head -c 16777216 /dev/zero | tr '\0' '\n' >blank.csv
-expect "$(upload blank.csv blank.csv)" '"queued"'
-echo >>blank.csv
-expect "$(upload sender.csv blank.csv)" 'the receiver trace is over 16777216 bytes'
+{ cat blank.csv; echo; } >too_big.csv
+expect "$(upload sender.csv too_big.csv)" 'the receiver trace is over 16777216 bytes'
+
+# The store's journal escapes line feeds and the byte 251, so these pairs take the longest to save.
+{ printf '#'; head -c 16777215 /dev/zero | LC_ALL=C tr '\0' '\373'; } >comment.csv
+for trace in comment.csv blank.csv; do
+  expect "$(upload "$trace" "$trace")" '"queued"'
+done
 
 kill "$server"
 wait "$server"
