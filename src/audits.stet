@@ -18,13 +18,16 @@ const max_trace_bytes = 16 << 20
 // Room for two traces, and for the rest of the form.
 const max_upload_bytes = 2 * max_trace_bytes + 65_536
 
+// Saving a pair can't yield. It takes 50 ms for the largest ordinary pair, but a second for one
+// that's all line feeds, which the store's journal has to escape. This allows ten times that.
+const max_upload_cpu = 10s
+
 // How much an engineer's traces and reports may take before their uploads are refused.
 pub data Quota { bytes: Int }
 
 pub fn add_routes(edit router: http.Router<Text>) {
-  router.with(http.Options { max_body: max_upload_bytes, time_limit: 10m, cpu: 2s }, group => {
-    group.write("POST /audits", upload)
-  })
+  upload_limits = http.Options { max_body: max_upload_bytes, time_limit: 10m, cpu: max_upload_cpu }
+  router.with(upload_limits, group => group.write("POST /audits", upload))
 
   router.read("GET /audits", list)
   router.read("GET /audits/:id", show)
