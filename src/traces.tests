@@ -40,6 +40,10 @@ test "a bad line is refused by its number" {
   expect parse("1,1,a\nvalid,ready,payload") fails BadLine { number: 2, problem: :bad_signal }
 }
 
+test "a comment can't swallow the cycles after it, in a trace whose lines end with CR" {
+  expect parse("1,1,a\n# run 7\r1,1,b\r1,1,c\r") fails BadLine { number: 2, .. }
+}
+
 test "a trace has at most 250,000 cycles" {
   set_time_limit(120s)
   expect parse("0,0,0\n".repeat(250_001)) fails BadLine {
