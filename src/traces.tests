@@ -59,6 +59,38 @@ test "a trace reads back as it was written" (rows: List<(Bool, Bool, u64)>) {
   expect parse(lines.join("\n")) == expected
 }
 
+type Line = cycle(valid: Bool, ready: Bool, payload: u8) | comment | blank
+
+table LineEnd | characters: Str {
+  lf          | "\n"
+  cr_lf       | "\r\n"
+  cr          | "\r"
+}
+
+// A cycle that's lost in the reading is never audited, and nobody is told.
+test "however its lines end, a trace is read whole or refused" (lines: List<(Line, LineEnd)>) {
+  var text = "", expected = List<Cycle>()
+  for (line, end) in lines {
+    match line {
+      :cycle(valid, ready, payload) => {
+        text.add("{Int(valid)},{Int(ready)},{payload.hex(2)}")
+        expected.push(Cycle { valid, ready, payload: payload.hex(1) })
+      }
+      :comment => text.add("# a note")
+      :blank => {}
+    }
+
+    text.add(end.characters)
+  }
+
+  cycles = parse(text) catch _ {
+    expect lines.any(((_, end)) => end is :cr)
+    return
+  }
+
+  expect cycles == expected
+}
+
 test "no bytes make it panic" (contents: List<u8>) {
   _ = parse(concat(["1,1,", contents])) catch _ { [] }
   _ = parse(contents) catch _ { [] }
