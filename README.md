@@ -31,9 +31,9 @@ receiver's cycle 2.
 
 A trace has a line for each cycle, `valid,ready,payload`, and cycles count from 0. Valid and ready
 are 0 or 1. The payload is hex of any width, and may have `0x` before it, and `x` or `z` for a
-digit. Blank lines, lines that start with `#` and a `valid,ready,payload` header are skipped. A
-trace may have 250,000 cycles and 16 MiB. A pair that large takes up to about 7 seconds and 400 MB
-to audit, so give the server 2 GB.
+digit. Blank lines, lines that start with `#` and a `valid,ready,payload` header are skipped.
+Lines end with LF or CR LF. A trace may have 250,000 cycles and 16 MiB. A pair that large takes up
+to about 10 seconds and 400 MB to audit, so give the server 2 GB.
 
 ## Routes
 

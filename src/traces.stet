@@ -10,6 +10,7 @@ pub table Problem | reason: Literal {
   bad_fields      | "expected valid,ready,payload"
   bad_signal      | "valid and ready must each be 0 or 1"
   bad_payload     | "the payload must be in hex"
+  bad_line_end    | "a line must end with LF or CR LF"
   too_many_cycles | "a trace may have at most 250,000 cycles"
 }
 
@@ -26,7 +27,13 @@ pub fn parse(contents: [u8]) -> List<Cycle> {
   for raw_line in (contents.strip_prefix("\u{feff}") else contents).split('\n') {
     number += 1
     line = raw_line.trim()
-    if line.is_empty() or line.starts_with("#") { continue }
+    if line.is_empty() { continue }
+    if line.starts_with("#") {
+      // If lines end with CR alone, this "comment" has the cycles that follow it.
+      if line.has('\r') { fail BadLine { number, problem: :bad_line_end } }
+      continue
+    }
+
     if cycles.is_empty() and line.replace(" ", "").equals_no_case_ascii(header) { continue }
     if cycles.size == max_cycles { fail BadLine { number, problem: :too_many_cycles } }
     cycles.push(parse_cycle(line) catch problem { fail BadLine { number, problem } })

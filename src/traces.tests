@@ -41,7 +41,7 @@ test "a bad line is refused by its number" {
 }
 
 test "a comment can't swallow the cycles after it, in a trace whose lines end with CR" {
-  expect parse("1,1,a\n# run 7\r1,1,b\r1,1,c\r") fails BadLine { number: 2, .. }
+  expect parse("1,1,a\n# run 7\r1,1,b\r1,1,c\r") fails BadLine { number: 2, problem: :bad_line_end }
 }
 
 test "a trace has at most 250,000 cycles" {
