@@ -59,6 +59,15 @@ function answerNext(tab, chosen, answer) {
   };
 }
 
+// Presses "Audit", and holds its request back until the returned function is called.
+function beginUpload(tab, name) {
+  let release;
+  const released = new Promise((resume) => (release = resume));
+  answerNext(tab, "/audits", (send) => released.then(send));
+  const handled = tab.press("Audit", { name, ...lossy });
+  return () => (release(), handled);
+}
+
 // Uploads a pair from outside any tab, and waits until it has been audited.
 async function audit(name) {
   const body = new FormData();
@@ -90,6 +99,15 @@ await test("an engineer uploads a pair, sees its findings and deletes it", async
 
   await tab.press("Delete");
   await shows(tab, "No audits yet.");
+});
+
+await test("deleting an audit doesn't cut off an upload that's on its way", async (context) => {
+  await audit("unwanted");
+  const tab = await openList(context);
+  const finishUpload = beginUpload(tab, "on its way");
+  await tab.press("Delete");
+  await finishUpload();
+  await shows(tab, "on its way Faults found.");
 });
 
 await test("a form that's refused or not answered says so", async (context) => {
