@@ -42,7 +42,7 @@ export class Tab {
     if (signal.aborted) return this; // It was closed, or sent elsewhere, as it loaded.
 
     const [, markup, script] = html.match(/^(.*)<script>(.*)<\/script>/s);
-    const page = (this.page = { markup, elements: {}, listeners: {} });
+    const page = (this.page = { markup, elements: {}, listeners: {}, typed: {} });
     for (const [, id] of markup.matchAll(/\sid="([^"]*)"/g)) page.elements[id] = this.#element();
     this.loads += 1;
 
@@ -50,12 +50,16 @@ export class Tab {
       this.network(address, () => this.browser.fetch(address, { ...request, signal }));
 
     const assign = (next) => void (signal.aborted || this.visit(next));
+    const location = { search: new URL(address, origin).search, assign };
     vm.runInNewContext(script, {
       document: {
         getElementById: (id) => page.elements[id] ?? null,
         addEventListener: (name, listener) => (page.listeners[name] = listener),
       },
-      location: { search: new URL(address, origin).search, assign },
+      location,
+      history: {
+        replaceState: (_state, _title, next) => (location.search = new URL(next, origin).search),
+      },
       fetch: send,
       setTimeout: (then, ms) => sleep(ms, null, { signal }).then(then, () => {}),
       EventSource: eventSource(send, signal, () => (this.events += 1)),
@@ -96,8 +100,18 @@ export class Tab {
     return textOf(this.html);
   }
 
+  // Fills in the page's inputs, by name.
+  type(values) {
+    for (const [name, value] of Object.entries(values)) {
+      this.page.typed[name] = value;
+      this.page.listeners.input?.();
+    }
+  }
+
   // Fills in the first form that has this button, and presses it.
   async press(label, values = {}) {
+    this.type(values);
+    const { typed } = this.page;
     const forms = this.html.match(/<form.*?<\/form>/gs);
     const form = forms.find((it) => it.includes(`>${label}</button>`));
     assert(form, `there's no button "${label}" in: ${this.text}`);
@@ -113,7 +127,8 @@ export class Tab {
         getAttribute: (name) => attribute(tag, name),
         matches: (selector) => selector === `.${attribute(tag, "class")}`,
         enctype: attribute(tag, "enctype") ?? "application/x-www-form-urlencoded",
-        fields: inputs.map((name) => [name, values[name] ?? ""]),
+        fields: inputs.map((name) => [name, typed[name] ?? ""]),
+        reset: () => inputs.forEach((name) => delete typed[name]),
       },
     });
 

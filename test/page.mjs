@@ -110,6 +110,36 @@ await test("deleting an audit doesn't cut off an upload that's on its way", asyn
   await shows(tab, "on its way Faults found.");
 });
 
+// Each of these starts something, and returns a function that lets it finish.
+const interruptions = {
+  "a delete": (tab) => () => tab.press("Delete"),
+  "an earlier upload": (tab) => beginUpload(tab, "earlier upload"),
+  "an audit from elsewhere": () => () => audit("from elsewhere"),
+};
+
+const unfinishedWork = {
+  "a filled-in form": (tab, name) => {
+    tab.type({ name, ...lossy });
+    return () => tab.press("Audit");
+  },
+  "an upload under way": beginUpload,
+};
+
+for (const [interruption, interrupt] of Object.entries(interruptions)) {
+  for (const [work, begin] of Object.entries(unfinishedWork)) {
+    const name = `${work} outlasts ${interruption}`;
+    await test(name, async (context) => {
+      await audit(`before ${name}`);
+      const tab = await openList(context);
+      const [finishInterruption, finishWork] = [interrupt(tab), begin(tab, `mine: ${name}`)];
+      await finishInterruption();
+      await sleep(200); // Time for the page to load again, if it's going to.
+      await finishWork();
+      await shows(tab, `mine: ${name} Faults found.`);
+    });
+  }
+}
+
 await test("a form that's refused or not answered says so", async (context) => {
   const tab = await newTab(context).visit("/");
   await tab.press("Audit", { ...lossy, receiver: new Blob(["1,1,oops"]) });
