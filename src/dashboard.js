@@ -1,6 +1,9 @@
 const problem = document.getElementById("problem");
 const list = document.getElementById("audits");
 
+let edits = 0;
+document.addEventListener("input", () => (edits += 1));
+
 // Sends each form to its JSON route, and shows the server's message if it's refused.
 document.addEventListener("submit", async (event) => {
   event.preventDefault();
@@ -9,10 +12,20 @@ document.addEventListener("submit", async (event) => {
   const fields = new FormData(form);
   const body = form.enctype === "multipart/form-data" ? fields : new URLSearchParams(fields);
   const request = form.matches(".delete") ? { method: "DELETE" } : { method: "POST", body };
+  const editsWhenSent = edits;
+  problem.textContent = "";
   try {
     const reply = await fetch(url, request);
-    if (reply.ok) location.assign("/");
-    else problem.textContent = (await reply.json()).message;
+    if (!reply.ok) {
+      problem.textContent = (await reply.json()).message;
+    } else if (url.startsWith("/audits")) {
+      // Loading the page again would lose the next pair, whether it's being chosen or being sent.
+      if (edits === editsWhenSent) form.reset();
+      history.replaceState(null, "", "/");
+      refresh();
+    } else {
+      location.assign("/");
+    }
   } catch {
     problem.textContent = "The server didn't answer. Please try again.";
   }

@@ -149,6 +149,10 @@ await test("a form that's refused or not answered says so", async (context) => {
   await tab.press("Audit", lossy);
   await shows(tab, "The server didn't answer.");
   assert.equal(tab.loads, 1);
+
+  await tab.press("Audit", { name: "second try" });
+  await shows(tab, "second try Faults found.");
+  assert(!tab.text.includes("The server didn't answer."));
 });
 
 await test("each open page shows audits as they finish, without loading again", async (context) => {
@@ -221,6 +225,14 @@ await test("a page of older audits stays on them as it updates", async (context)
   await ann.fetch(`/audits/${id}`, { method: "DELETE" });
   await until(() => !tab.text.includes("earlier run"), () => `it still shows: ${tab.text}`);
   assert(!tab.lists.some((list) => list.includes("later run")));
+});
+
+await test("an upload clears its form, and leads back to the newest audits", async (context) => {
+  const { next } = await (await ann.fetch("/audits?limit=1")).json();
+  const tab = await openList(context, `/?from=${next}`);
+  await tab.press("Audit", { name: "from an older page", ...lossy });
+  await shows(tab, "from an older page Faults found.");
+  assert.deepEqual(tab.page.typed, {});
 });
 
 await test("an address that the list refuses leads back to the newest audits", async (context) => {
