@@ -79,8 +79,9 @@ without a panic, and they stop before the report becomes JSON or a page.
 For every route and worker, trusting sign-in and the store:
 - An audit's row is only added, changed or deleted on its owner's behalf, and the only edit is to
   finish it. So a finished audit never changes.
-- A stored audit can only be opened for its owner, apart from the traces that a worker reads. The
-  proof doesn't follow what's done with it afterward.
+- A stored audit can only be opened for its owner, apart from the traces that a worker reads, and the
+  store's own indexes, which hold names, hashes and which audits are queued. The proof doesn't follow
+  what's done with any of that afterward.
 
 It's also proved that the pieces that a pair is cut into for its worker add up to both traces.
 Storing them and reading them back aren't proved.

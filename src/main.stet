@@ -30,6 +30,9 @@ claim never uses private_rows.read_as except [
   access.inputs_for_worker,
 ]
 
+// An index needs no Reader, so a new one could otherwise open anyone's audits.
+claim never uses private_rows.Private.read_for_index except [state.AuditIndexes.add_keys]
+
 fn add_routes(edit router: http.Router<Text>) {
   accounts.add_routes(edit router)
   audits.add_routes(edit router)
