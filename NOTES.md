@@ -9,6 +9,21 @@
    for valid to be high on the later cycle, so such a cycle gets both flags.
 4. **Do the two sides share a clock?** We don't assume so. Beats are matched by payload and order,
    and a cycle number on one side is never compared with one on the other.
+5. **May a beat that arrived once be blamed, if that takes no more faults?** We report the fewest
+   drops and duplicates, and don't ask that a duplicate repeat anything. So with `c c c b c` sent
+   and `c c b c c` received, `b` is reported as dropped and as duplicated, though one lost `c` and
+   one repeated `c` would explain it. The counts are the lowest possible, but where payloads repeat,
+   the cycles may not be the faulty ones. Blaming only true repeats would sometimes report more
+   faults, and needs to know whether the link repeats only its last beat or can replay several.
+6. **Is `0x5` the value 5, or three digits with the middle one unknown?** We take a leading `0x` as a
+   prefix whenever something follows it. But a simulator that prints plain hex writes the second
+   that way too, so `005` that arrives as `0x5` is called clean. Prefixing every payload, as in
+   `0x0x5`, avoids it. The alternatives are to drop the prefix from the format, or to refuse a trace
+   that has it on only some lines. Each would turn away or misread traces that work today.
+7. **Should the quota be a hard limit?** A queued audit's report doesn't count until it's saved, and
+   is never refused. Reports of narrow payloads are about ten times their traces, so a burst of
+   uploads can take ten times the quota. The alternative is to set room aside for each report at
+   upload, which would refuse some bursts that fit today.
 
 ## Rules that must always hold
 1. A beat is listed exactly when valid and ready were both high on one cycle, and it's listed once.
@@ -22,7 +37,8 @@
    for byte what was uploaded, and a finished audit never changes.
 6. Nobody else can see or change my traces and audits, and my audit never waits for their whole
    backlog.
-7. My open page hears of every audit of mine that finishes.
+7. My open page hears of every audit of mine that finishes, and never drops an upload that I'm
+   choosing or sending because something else finished.
 
 ## Other rules
 - Both sides are checked for payload changes and withdrawals, and each flag names its side.
@@ -41,6 +57,7 @@
   is always saved, so those of queued audits can take an engineer past their quota.
 - A deleted audit is gone at once, and so is all that it counted toward the quota, even if it was
   running. Its traces may stay in the store's files for a day.
+- A deleted account is gone at once, and its audits are then removed one at a time.
 - A report whose saving was cut off counts toward no quota, and its file is removed by the next
   start. After a power cut at that moment, the file may be left in DATA/blobs for good.
 - Someone else's audit gets 404, as if it didn't exist.

@@ -31,9 +31,10 @@ receiver's cycle 2.
 
 A trace has a line for each cycle, `valid,ready,payload`, and cycles count from 0. Valid and ready
 are 0 or 1. The payload is hex of any width, and may have `0x` before it, and `x` or `z` for a
-digit. Blank lines, lines that start with `#` and a `valid,ready,payload` header are skipped.
-Lines end with LF or CR LF. A trace may have 250,000 cycles and 16 MiB. A pair that large takes up
-to about 10 seconds and 400 MB to audit, so give the server 2 GB.
+digit. Blank lines, lines that start with `#` and a `valid,ready,payload` header are skipped. Lines
+end with LF or CR LF. A trace may have 250,000 cycles and 16 MiB. A pair that large takes up to
+about 10 seconds and 400 MB to audit, so give the server 2 GB. With that much, some uploads may get
+413, 500 or 503 if eight or more such pairs are sent at once. It's safe to send them again.
 
 ## Routes
 
@@ -79,9 +80,9 @@ without a panic, and they stop before the report becomes JSON or a page.
 For every route and worker, trusting sign-in and the store:
 - An audit's row is only added, changed or deleted on its owner's behalf, and the only edit is to
   finish it. So a finished audit never changes.
-- A stored audit can only be opened for its owner, apart from the traces that a worker reads, and the
-  store's own indexes, which hold names, hashes and which audits are queued. The proof doesn't follow
-  what's done with any of that afterward.
+- A stored audit can only be opened for its owner, apart from the traces that a worker reads, and
+  the store's own indexes, which hold names, hashes and which audits are queued. The proof doesn't
+  follow what's done with any of that afterward.
 
 It's also proved that the pieces that a pair is cut into for its worker add up to both traces.
 Storing them and reading them back aren't proved.
@@ -91,6 +92,7 @@ Storing them and reading them back aren't proved.
   uploaded traces.
 - At every change, an audit has pieces exactly while it's queued. They're added with it, and none is
   changed or removed until it ends. An engineer has at most 10,000 audits.
+- No change touches more than one audit, so other writers never wait for a whole account's.
 
 **Only tested:** storing and parsing traces; writing reports, and the page's HTML; that an accepted
 upload is audited despite crashes and disk faults; turns between engineers; quotas, and that a
@@ -98,7 +100,11 @@ deleted audit gives all of its share back; events; and that no route shows one e
 data.
 
 The page's script, src/dashboard.js, is tested by test/page.sh, against the built server: its forms,
-and that the list updates itself despite slow or failed requests and a restart. That uses a small
-stand-in for a browser, and is skipped unless `nodejs` (20 or later) is on the PATH.
+that one doesn't cut off another, and that the list updates itself despite slow or failed requests
+and a restart. That uses a small stand-in for a browser, and is skipped unless `nodejs` (20 or
+later) is on the PATH.
+
+slow/leaving.sh times other engineers' uploads while an account with a large backlog is deleted. The
+gate doesn't run it.
 
 **Not tested:** the page in a real browser, and so how it looks.
