@@ -41,3 +41,59 @@ test "a summary counts both sides' flags, and shows each side's first ten findin
   expect summary.payload_changes == 21 and summary.withdrawals == 21 and summary.dropped == 20
   expect summary.first_findings.map(it => it.cycle) == [0, 2, 2, 3, 5, 5, 6, 8, 8, 9, 1, 1]
 }
+
+// The numbers of matched, dropped and duplicated beats.
+fn Report.counts(self) -> (Int, Int, Int) {
+  (@summary.matched, @summary.dropped, @summary.duplicated)
+}
+
+fn Report.sent_payloads(self) -> List<Text> {
+  @beats.sent.map(fate => match fate {
+    :matched(it) => it.payload
+    :dropped(it) => it.payload
+  })
+}
+
+fn Report.received_payloads(self) -> List<Text> {
+  @beats.received.map(fate => match fate {
+    :matched(it) => it.payload
+    :duplicated(it) => it.payload
+  })
+}
+
+test "a beat that arrives with an unknown digit after a zero isn't clean" {
+  report = audit_of("1,1,004 1,1,005 1,1,006", "1,1,004 1,1,0x5 1,1,006")
+  expect not report.summary.is_clean and report.counts() == (2, 1, 1)
+  expect report.received_payloads() == ["4", "x5", "6"]
+  expect report.summary.first_findings == [
+    Finding { side: :sender, cycle: 1, fault: :dropped },
+    Finding { side: :receiver, cycle: 1, fault: :duplicated },
+  ]
+}
+
+test "a stalled payload that gains an unknown digit has changed" {
+  report = audit_of("1,0,005 1,1,0x5", "1,1,005")
+  expect report.sender_flags.payload_changes
+    == [PayloadChange { cycle: 1, before: "5", after: "x5" }]
+  expect report.counts() == (0, 1, 1)
+}
+
+test "one side may be prefixed and the other plain" {
+  report = audit_of("valid,ready,payload 0,0,0 1,1,0x0A 1,1,0X1f", "1,1,a 1,1,001F")
+  expect report.summary.is_clean
+  expect report.sent_payloads() == ["a", "1f"] and report.received_payloads() == ["a", "1f"]
+}
+
+test "a later, idle cycle can be all that shows a trace to be plain" {
+  report = audit_of("1,1,005", "1,1,0x5 0,1,000")
+  expect report.received_payloads() == ["x5"] and report.counts() == (0, 1, 1)
+
+  // README.md gives this limit.
+  expect audit_of("1,1,005", "1,1,0x5").summary.is_clean
+}
+
+test "an unknown digit after a prefix matches one in plain hex" {
+  report = audit_of("1,1,0x004 1,1,0x0x5", "1,1,004 1,1,0x5")
+  expect report.summary.is_clean
+  expect report.sent_payloads() == ["4", "x5"] and report.received_payloads() == ["4", "x5"]
+}
