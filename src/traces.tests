@@ -59,6 +59,58 @@ test "a trace reads back as it was written" (rows: List<(Bool, Bool, u64)>) {
   expect parse(lines.join("\n")) == expected
 }
 
+// With so few digits, many payloads have an x just after a zero.
+table Digit | character: Str {
+  zero      | "0"
+  known     | "a"
+  unknown   | "x"
+  undriven  | "z"
+}
+
+// A cycle as a simulator holds it. Its bus may be wider than its payload.
+data Sample { valid: Bool, ready: Bool, padding: Padding, digits: List<Digit>, is_upper: Bool }
+type Padding = Int where 0 <= it <= 2
+
+fn Sample.payload(self) -> Text {
+  first = @digits.find_where(digit => digit is not :zero) else return "0"
+  @digits[first..].map(digit => digit.character).join("")
+}
+
+fn Sample.cycle(self) -> Cycle { Cycle { valid: @valid, ready: @ready, payload: @payload() } }
+
+fn Sample.line(self, prefix: Str) -> Text {
+  line = "{Int(@valid)},{Int(@ready)},{prefix}{"0".repeat(@padding)}{@payload()}"
+  if @is_upper { line.upper_ascii() } else { line }
+}
+
+// A digit that's lost in the reading can make two payloads equal, and so hide a fault.
+test "a plain trace keeps every digit, wherever the payload that shows it's plain is" (
+  before: List<Sample>,
+  after: List<Sample>,
+  valid: Bool,
+  ready: Bool,
+) {
+  (written, payload) = each(("5", "5"), ("00", "0"), ("x", "x"), ("0x", "x"), ("00x5", "x5"))
+  lines = before.map(it => it.line(""))
+    + ["{Int(valid)},{Int(ready)},{written}"]
+    + after.map(it => it.line(""))
+  expect parse(lines.join("\n"))
+    == before.map(it => it.cycle())
+      + [Cycle { valid, ready, payload }]
+      + after.map(it => it.cycle())
+}
+
+test "a prefixed trace loses just its prefixes, even if its zeros have none" (
+  samples: List<Sample>,
+) {
+  zero_prefix = each("0x", "")
+  lines = samples.map(it => {
+    it.line(if it.payload() == "0" and it.padding == 0 { zero_prefix } else { "0x" })
+  })
+
+  expect parse("# run 7\n{header}\n{lines.join("\n")}") == samples.map(it => it.cycle())
+}
+
 type Line = cycle(valid: Bool, ready: Bool, payload: u8) | comment | blank
 
 table LineEnd | characters: Str {
