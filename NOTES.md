@@ -15,12 +15,7 @@
    one repeated `c` would explain it. The counts are the lowest possible, but where payloads repeat,
    the cycles may not be the faulty ones. Blaming only true repeats would sometimes report more
    faults, and needs to know whether the link repeats only its last beat or can replay several.
-6. **Is `0x5` the value 5, or three digits with the middle one unknown?** We take a leading `0x` as a
-   prefix whenever something follows it. But a simulator that prints plain hex writes the second
-   that way too, so `005` that arrives as `0x5` is called clean. Prefixing every payload, as in
-   `0x0x5`, avoids it. The alternatives are to drop the prefix from the format, or to refuse a trace
-   that has it on only some lines. Each would turn away or misread traces that work today.
-7. **Should the quota be a hard limit?** A queued audit's report doesn't count until it's saved, and
+6. **Should the quota be a hard limit?** A queued audit's report doesn't count until it's saved, and
    is never refused. Reports of narrow payloads are about ten times their traces, so a burst of
    uploads can take ten times the quota. The alternative is to set room aside for each report at
    upload, which would refuse some bursts that fit today.
@@ -39,6 +34,8 @@
    backlog.
 7. My open page hears of every audit of mine that finishes, and never drops an upload that I'm
    choosing or sending because something else finished.
+8. If any payload in a trace shows that it's plain hex, no `x` in that trace is ever discarded as a
+   prefix.
 
 ## Other rules
 - Both sides are checked for payload changes and withdrawals, and each flag names its side.
@@ -46,6 +43,8 @@
 - A beat that's still on its way when the receiver's trace ends is reported as dropped.
 - If either of two equal beats could be matched, with the other matches left as they are, the
   earlier one is. So it's the later copy that's dropped or duplicated.
+- A trace is prefixed if every cycle's payload, idle or not, is a lone `0` or begins with `0x` and
+  has more after it. In any other trace, nothing is a prefix. No trace is refused for its style.
 - Payloads are compared without regard to case or leading zeros. An `x` or a `z` equals only itself.
 - A trace may have no cycles. An audit's name may be empty, and has at most 200 bytes.
 - An upload with the same name and traces as one of the engineer's audits gets 200 and that audit,

@@ -30,11 +30,24 @@ receiver's cycle 2.
 ## Traces
 
 A trace has a line for each cycle, `valid,ready,payload`, and cycles count from 0. Valid and ready
-are 0 or 1. The payload is hex of any width, and may have `0x` before it, and `x` or `z` for a
-digit. Blank lines, lines that start with `#` and a `valid,ready,payload` header are skipped. Lines
-end with LF or CR LF. A trace may have 250,000 cycles and 16 MiB. A pair that large takes up to
-about 10 seconds and 400 MB to audit, so give the server 2 GB. With that much, some uploads may get
-413, 500 or 503 if eight or more such pairs are sent at once. It's safe to send them again.
+are 0 or 1. The payload is hex of any width and in either case, and may have `x` or `z` for a digit.
+Blank lines, lines that start with `#` and a `valid,ready,payload` header are skipped. Lines end
+with LF or CR LF. A trace may have 250,000 cycles and 16 MiB. A pair that large takes up to about 10
+seconds and 400 MB to audit, so give the server 2 GB. With that much, some uploads may get 413, 500
+or 503 if eight or more such pairs are sent at once. It's safe to send them again.
+
+What `0x` means is settled for each trace by itself. A trace is *prefixed* if every cycle's payload,
+idle or not, either is a lone `0` or begins with `0x` and has more after it. There `0x5` is 5, and
+`0x0x5` is `x5`. Any other trace is *plain*, and nothing in it is a prefix, so `0x5` is a zero, an
+unknown digit and a five, and is listed as `x5`. That rule has two limits:
+- A plain trace in which every payload happens to begin with `0x` (or is a lone `0`) is read as
+  prefixed. So `005` that arrives as `0x5` is called clean if that's the receiver's only line. One
+  idle line such as `0,0,000` prevents it.
+- A trace that mixes the two styles is read as plain, so each of its prefixes becomes an unknown
+  digit. One idle `x` in an otherwise prefixed trace is enough.
+
+A finished audit is never redone, even if an earlier version read its traces differently, and the
+same upload gets that same audit. To audit a pair afresh, delete its audit or give it another name.
 
 ## Routes
 

@@ -46,6 +46,17 @@ test "an upload is queued, and then gets a summary and a report" with scenarios 
   })
 }
 
+test "an unknown digit in an uploaded trace reaches its report" with scenarios {
+  with_server(() => {
+    ann = sign_up("ann")
+    reply = upload(ann, "", "1,1,004\n1,1,005\n1,1,006\n", "1,1,004\n1,1,0x5\n1,1,006\n")
+    expect gets_done(ann, path_of(reply))
+    expect ann.get("/audit-list").body.contains("Faults found.")
+    expect ann.get("{path_of(reply)}/report").json_at("beats.received.1")
+      == `{"status":"duplicated","cycle":1,"payload":"x5"}`
+  })
+}
+
 test "an upload that's sent again, even at the same time, makes one audit" with scenarios {
   with_server(() => {
     ann = sign_up("ann")

@@ -6,6 +6,10 @@ pub const max_cycles = 250_000
 // A payload is in lower case with no prefix or leading zeros, so that equal values are equal texts.
 pub data Cycle { valid: Bool, ready: Bool, payload: Text }
 
+// A cycle whose payload is in lower case, and otherwise as it was written. What a leading "0x"
+// means isn't known until the whole trace has been seen.
+data WrittenCycle { valid: Bool, ready: Bool, payload: Text }
+
 pub table Problem | reason: Literal {
   bad_fields      | "expected valid,ready,payload"
   bad_signal      | "valid and ready must each be 0 or 1"
@@ -23,7 +27,7 @@ const payload_digits = ascii_set("0123456789abcdefxz")
 
 // A cycle's number is its index in the result.
 pub fn parse(contents: [u8]) -> List<Cycle> {
-  var cycles = List<Cycle>(), number = 0
+  var cycles = List<WrittenCycle>(), number = 0
   for raw_line in (contents.strip_prefix("\u{feff}") else contents).split('\n') {
     number += 1
     line = raw_line.trim()
@@ -39,13 +43,13 @@ pub fn parse(contents: [u8]) -> List<Cycle> {
     cycles.push(parse_cycle(line) catch problem { fail BadLine { number, problem } })
   }
 
-  cycles
+  read_payloads(cycles)
 }
 
-fn parse_cycle(line: [u8]) -> Cycle {
+fn parse_cycle(line: [u8]) -> WrittenCycle {
   if line.count(byte => byte == ',') != 2 { fail Problem.bad_fields }
   fields = line.split(',').map(field => field.trim())
-  Cycle {
+  WrittenCycle {
     valid: parse_signal(fields[0]),
     ready: parse_signal(fields[1]),
     payload: parse_payload(fields[2]) else fail Problem.bad_payload,
@@ -58,11 +62,24 @@ fn parse_signal(field: [u8]) -> Bool {
 
 fn parse_payload(field: [u8]) -> Text? {
   lower = (try field.utf8()).lower_ascii()
-  digits = lower.trim_prefix("0x")
-  if lower.is_empty() or digits.skip(0, payload_digits) < digits.size { return none }
+  if lower.is_empty() or lower.skip(0, payload_digits) < lower.size { return none }
+  lower
+}
 
-  // A bare "0x" is a byte whose low digit is unknown, and not a prefix.
-  if digits.is_empty() { return "x" }
+// In plain hex, "0x5" has an unknown middle digit. So "0x" is only a prefix if every payload has
+// it, apart from a lone 0, which some tools print without one.
+fn read_payloads(written: [WrittenCycle]) -> List<Cycle> {
+  is_prefixed = written.all(it => it.payload == "0" or has_prefix(it.payload))
+  written.map(it => {
+    digits = if is_prefixed { it.payload.trim_prefix("0x") } else { it.payload[..] }
+    Cycle { valid: it.valid, ready: it.ready, payload: without_leading_zeros(digits) }
+  })
+}
+
+// A bare "0x" is a byte whose low digit is unknown, and not a prefix.
+fn has_prefix(payload: Str) -> Bool { payload.starts_with("0x") and payload.size > 2 }
+
+fn without_leading_zeros(digits: Str) -> Str {
   significant = digits[digits.skip(0, "0")..]
   if significant.is_empty() { "0" } else { significant }
 }
