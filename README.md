@@ -69,6 +69,10 @@ A report has the `summary`, each side's `payload_changes` and `withdrawals` in `
 
 ## What's proved
 
+For any trace, once its lines have been split into fields and put in lower case:
+- A payload loses a leading `0x` as a prefix exactly when the trace is prefixed. Otherwise it loses
+  only leading zeros, so a plain trace keeps every `x`.
+
 For any two traces, once they've been read:
 - A beat is listed exactly when valid and ready are both high, once and in order. The counts of sent
   and received beats equal the number of such cycles.
@@ -107,10 +111,10 @@ Storing them and reading them back aren't proved.
   changed or removed until it ends. An engineer has at most 10,000 audits.
 - No change touches more than one audit, so other writers never wait for a whole account's.
 
-**Only tested:** storing and parsing traces; writing reports, and the page's HTML; that an accepted
-upload is audited despite crashes and disk faults; turns between engineers; quotas, and that a
-deleted audit gives all of its share back; events; and that no route shows one engineer another's
-data.
+**Only tested:** storing traces, and splitting them into cycles and fields; writing reports, and the
+page's HTML; that an accepted upload is audited despite crashes and disk faults; turns between
+engineers; quotas, and that a deleted audit gives all of its share back; events; and that no route
+shows one engineer another's data.
 
 The page's script, src/dashboard.js, is tested by test/page.sh, against the built server: its forms,
 that one doesn't cut off another, and that the list updates itself despite slow or failed requests

@@ -8,7 +8,7 @@ pub data Cycle { valid: Bool, ready: Bool, payload: Text }
 
 // A cycle whose payload is in lower case, and otherwise as it was written. What a leading "0x"
 // means isn't known until the whole trace has been seen.
-data WrittenCycle { valid: Bool, ready: Bool, payload: Text }
+data WrittenCycle { valid: Bool, ready: Bool, payload: Text } where not payload.is_empty()
 
 pub table Problem | reason: Literal {
   bad_fields      | "expected valid,ready,payload"
@@ -66,9 +66,41 @@ fn parse_payload(field: [u8]) -> Text? {
   lower
 }
 
+spec fn shows_plain_hex(payload: [u8]) -> Bool {
+  payload != "0" and not (payload.size > 2 and payload[0] == '0' and payload[1] == 'x')
+}
+
+// Whether `payload` is `digits` with its leading zeros gone, and nothing else. Zero keeps one
+// digit.
+spec fn is_unpadded(payload: [u8], digits: [u8]) -> Bool {
+  padding = digits.size - payload.size
+  1 <= payload.size <= digits.size
+    and payload == digits[padding..]
+    and (every at in 0..padding { digits[at] == '0' })
+    and (payload.size == 1 or payload[0] != '0')
+}
+
 // In plain hex, "0x5" has an unknown middle digit. So "0x" is only a prefix if every payload has
 // it, apart from a lone 0, which some tools print without one.
 fn read_payloads(written: [WrittenCycle]) -> List<Cycle> {
+  spec is_plain = any it in written { shows_plain_hex(it.payload) }
+  claim result.size == written.size
+  claim every at, it in written {
+    result[at].valid == it.valid and result[at].ready == it.ready
+  }
+
+  claim every at, it in written {
+    prefix_size = if is_plain or it.payload == "0" { 0 } else { 2 }
+    is_unpadded(result[at].payload, it.payload.bytes[prefix_size..])
+  }
+
+  // An unknown digit is what the engineer is looking for.
+  claim if is_plain {
+    every at, it in written {
+      result[at].payload.bytes.count(c => c == 'x') == it.payload.bytes.count(c => c == 'x')
+    }
+  }
+
   is_prefixed = written.all(it => it.payload == "0" or has_prefix(it.payload))
   written.map(it => {
     digits = if is_prefixed { it.payload.trim_prefix("0x") } else { it.payload[..] }
