@@ -10,20 +10,53 @@ const attribute = (tag, name) => tag.match(new RegExp(`\\s${name}="([^"]*)"`))?.
 
 const textOf = (html) => html.replace(/<[^>]*>/g, " ").replace(/\s+/g, " ").trim();
 
-// Its tabs share one cookie.
+const maxConnections = 6;
+
+// Its tabs share one cookie, and six connections.
 export class Browser {
   cookie = "";
+  tabs = new Set();
+  connections = 0; // How many are in use.
+  #waiting = [];
 
+  // A test's own request, which takes none of the connections.
   async fetch(address, request = {}) {
     const headers = { origin, cookie: this.cookie };
     const reply = await fetch(origin + address, { ...request, headers });
     this.cookie = reply.headers.get("set-cookie")?.split(";")[0] ?? this.cookie;
     return reply;
   }
+
+  // A tab's request waits for a connection, and keeps it until the reply has ended or is aborted.
+  async send(address, request) {
+    if (this.connections < maxConnections) this.connections += 1;
+    else await new Promise((resume) => this.#waiting.push(resume));
+
+    let ended;
+    try {
+      const reply = await this.fetch(address, request);
+      ended = reply.clone().arrayBuffer().catch(() => {});
+      return reply;
+    } finally {
+      Promise.resolve(ended).then(() => this.#freeConnection());
+    }
+  }
+
+  #freeConnection() {
+    if (this.#waiting.length > 0) this.#waiting.shift()();
+    else this.connections -= 1;
+  }
+
+  // Brings these tabs into view, side by side, and puts the rest out of view.
+  show(...chosen) {
+    for (const tab of this.tabs) if (!chosen.includes(tab)) tab.setInView(false);
+    for (const tab of chosen) tab.setInView(true);
+  }
 }
 
 export class Tab {
   #visit; // Aborting it stops the page's requests and timers.
+  isInView = true;
   loads = 0;
   events = 0; // How many the script has been given.
   lists = []; // Each list of audits that it has shown, as HTML.
@@ -33,12 +66,13 @@ export class Tab {
 
   constructor(browser) {
     this.browser = browser;
+    browser.tabs.add(this);
   }
 
   async visit(address) {
-    this.close();
+    this.#visit?.abort();
     const { signal } = (this.#visit = new AbortController());
-    const html = await (await this.browser.fetch(address)).text();
+    const html = await (await this.browser.send(address)).text();
     if (signal.aborted) return this; // It was closed, or sent elsewhere, as it loaded.
 
     const [, markup, script] = html.match(/^(.*)<script>(.*)<\/script>/s);
@@ -47,12 +81,16 @@ export class Tab {
     this.loads += 1;
 
     const send = async (address, request) =>
-      this.network(address, () => this.browser.fetch(address, { ...request, signal }));
+      this.network(address, () => this.browser.send(address, { signal, ...request }));
 
+    const tab = this;
     const assign = (next) => void (signal.aborted || this.visit(next));
     const location = { search: new URL(address, origin).search, assign };
     vm.runInNewContext(script, {
       document: {
+        get hidden() {
+          return !tab.isInView;
+        },
         getElementById: (id) => page.elements[id] ?? null,
         addEventListener: (name, listener) => (page.listeners[name] = listener),
       },
@@ -86,8 +124,15 @@ export class Tab {
     };
   }
 
+  setInView(isInView) {
+    if (isInView === this.isInView) return;
+    this.isInView = isInView;
+    if (!this.#visit?.signal.aborted) this.page?.listeners.visibilitychange?.();
+  }
+
   close() {
     this.#visit?.abort();
+    this.browser.tabs.delete(this);
   }
 
   get html() {
@@ -138,22 +183,30 @@ export class Tab {
 }
 
 // As in a browser, a stream that breaks is opened again, and one that's refused stays closed.
-function eventSource(send, signal, countEvent) {
+function eventSource(send, visitSignal, countEvent) {
   return class EventSource extends EventTarget {
     static CONNECTING = 0;
     static OPEN = 1;
     static CLOSED = 2;
     readyState = EventSource.CONNECTING;
+    #closing = new AbortController();
 
     constructor(address) {
       super();
-      this.#connect(address);
+      visitSignal.addEventListener("abort", () => this.close(), { signal: this.#closing.signal });
+      if (!visitSignal.aborted) this.#connect(address);
+    }
+
+    close() {
+      this.readyState = EventSource.CLOSED;
+      this.#closing.abort();
     }
 
     async #connect(address) {
+      const { signal } = this.#closing;
       while (!signal.aborted) {
-        const reply = await send(address).catch(() => null);
-        if (reply) {
+        const reply = await send(address, { signal }).catch(() => null);
+        if (reply && !signal.aborted) {
           const isStream = reply.headers.get("content-type")?.startsWith("text/event-stream");
           if (reply.status !== 200 || !isStream) return this.#fail(EventSource.CLOSED);
           this.readyState = EventSource.OPEN;
@@ -173,6 +226,7 @@ function eventSource(send, signal, countEvent) {
 
         // A browser drops an event that has no data field.
         for (const event of events.filter((it) => /^data(:|$)/m.test(it))) {
+          if (this.#closing.signal.aborted) return;
           countEvent();
           this.dispatchEvent(new Event(event.match(/^event: ?(.*)$/m)?.[1] ?? "message"));
         }
@@ -180,8 +234,9 @@ function eventSource(send, signal, countEvent) {
     }
 
     #fail(state) {
+      if (this.#closing.signal.aborted) return;
       this.readyState = state;
-      if (!signal.aborted) this.dispatchEvent(new Event("error"));
+      this.dispatchEvent(new Event("error"));
     }
   };
 }

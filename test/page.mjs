@@ -1,4 +1,4 @@
-// Tests of src/dashboard.js, which page.sh runs. They share one server and one account.
+// Tests of src/dashboard.js, which page.sh runs. They share one server, and most share one account.
 import assert from "node:assert/strict";
 import { spawn } from "node:child_process";
 import { once } from "node:events";
@@ -8,6 +8,7 @@ import { Browser, Tab } from "./browser.mjs";
 
 const login = { name: "ann", password: "a long password" };
 const lossy = { sender: new Blob(["1,1,a\n1,1,b\n"]), receiver: new Blob(["1,1,a\n"]) };
+const clean = { sender: new Blob(["1,1,a"]), receiver: new Blob(["1,1,a"]) };
 const ann = new Browser();
 let server;
 process.on("exit", () => server.kill("SIGKILL"));
@@ -69,13 +70,34 @@ function beginUpload(tab, name) {
 }
 
 // Uploads a pair from outside any tab, and waits until it has been audited.
-async function audit(name) {
+async function audit(name, browser = ann) {
   const body = new FormData();
   for (const [field, value] of Object.entries({ name, ...lossy })) body.append(field, value);
-  const { id } = await (await ann.fetch("/audits", { method: "POST", body })).json();
-  const isDone = async () => (await (await ann.fetch(`/audits/${id}`)).json()).status === "done";
-  await until(isDone, () => `the audit "${name}" never finished`);
+  const { id } = await (await browser.fetch("/audits", { method: "POST", body })).json();
+  const status = async () => (await (await browser.fetch(`/audits/${id}`)).json()).status;
+  await until(async () => (await status()) === "done", () => `"${name}" never finished`);
   return id;
+}
+
+// A browser of its own, with a new account.
+async function signUp(name) {
+  const browser = new Browser();
+  await browser.fetch("/join", { method: "POST", body: new URLSearchParams({ ...login, name }) });
+  return browser;
+}
+
+// Opens tabs one after another, so that only the last is in view.
+async function openTabs(context, browser, count) {
+  const tabs = [];
+  while (tabs.length < count) {
+    const tab = newTab(context, browser);
+    browser.show(tab);
+    tab.visit("/");
+    await until(() => tab.lists.length > 0, () => `tab ${tabs.length + 1} never showed a list`);
+    tabs.push(tab);
+  }
+
+  return tabs;
 }
 
 await startServer();
@@ -164,6 +186,40 @@ await test("each open page shows audits as they finish, without loading again", 
 
   for (const tab of tabs) assert.equal(tab.loads, 1);
 });
+
+await test("with ten tabs open, each works and catches up when it's looked at", async (context) => {
+  const browser = await signUp("bo");
+  const tabs = await openTabs(context, browser, 10);
+  const [first, last] = [tabs[0], tabs[9]];
+  last.press("Audit", clean);
+  await shows(last, "Clean.");
+
+  browser.show(first);
+  await shows(first, "Clean.");
+  first.press("Delete");
+  await shows(first, "No audits yet.");
+
+  browser.show(last);
+  await shows(last, "No audits yet.");
+  await openTabs(context, browser, 1);
+  for (const tab of tabs) assert.equal(tab.loads, 1);
+});
+
+for (const [work, begin] of Object.entries(unfinishedWork)) {
+  await test(`${work} is kept while its tab is out of view`, async (context) => {
+    const [first, ...others] = await openTabs(context, ann, 10);
+    ann.show(first);
+    const finishWork = begin(first, `kept: ${work}`);
+    ann.show(others[0]);
+    await audit(`away from ${work}`);
+
+    ann.show(first);
+    await shows(first, `away from ${work} Faults found.`);
+    finishWork();
+    await shows(first, `kept: ${work} Faults found.`);
+    assert.equal(first.loads, 1);
+  });
+}
 
 await test("a slow list neither hides a newer audit nor replaces it", async (context) => {
   const tab = newTab(context);
