@@ -221,6 +221,54 @@ for (const [work, begin] of Object.entries(unfinishedWork)) {
   });
 }
 
+// Returns a function that draws a number below its argument. A seed always gives the same numbers.
+const drawFrom = (seed) => (limit) => (seed = (seed * 48271) % 2147483647) % limit;
+
+const finishedIn = (tab) => [...tab.text.matchAll(/(\w+) Faults found/g)].map((it) => it[1]);
+
+// Each round rearranges the tabs, with anything from one to all of them in view, and then changes
+// the audits. Several engineers do this at once, each in a browser of their own.
+await test("however tabs are arranged, each one in view works and is up to date", async (context) => {
+  const wander = async (seed) => {
+    const draw = drawFrom(seed);
+    const browser = await signUp(`seed${seed}`);
+    const tabs = [];
+    let expected = [];
+    for (let round = 0; round < 16; round++) {
+      const where = `seed ${seed}, round ${round}`;
+      if (draw(4) === 0) tabs.splice(draw(tabs.length + 1), 1)[0]?.close();
+      for (let count = draw(3); count >= 0; count--) {
+        const tab = newTab(context, browser);
+        tab.setInView(draw(2) === 0);
+        if (draw(4) === 0) answerNext(tab, "/events", [lose, refuse][draw(2)]);
+        tab.visit("/");
+        await until(() => tab.loads > 0, () => `${where}: tab ${tabs.length + 1} never loaded`);
+        tabs.push(tab);
+      }
+
+      const [used, share] = [tabs[draw(tabs.length)], draw(4)];
+      const inView = tabs.filter((tab) => tab === used || draw(3) < share);
+      browser.show(...inView);
+      const catchUp = () => {
+        const stale = () => inView.find((tab) => `${finishedIn(tab)}` !== `${expected}`);
+        return until(() => !stale(), () => `${where}: expected ${expected} in: ${stale().text}`);
+      };
+
+      await catchUp();
+      const [name, action] = [`run${round}`, draw(expected.length > 0 ? 3 : 2)];
+      if (action === 0) await audit(name, browser);
+      if (action === 1) used.press("Audit", { name, ...lossy });
+      if (action === 2) used.press("Delete");
+      expected = action === 2 ? expected.slice(1) : [name, ...expected];
+      await catchUp();
+    }
+
+    for (const tab of tabs) assert.equal(tab.loads, 1);
+  };
+
+  await Promise.all([1, 2, 3].map(wander));
+});
+
 await test("a slow list neither hides a newer audit nor replaces it", async (context) => {
   const tab = newTab(context);
   let release;
