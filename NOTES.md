@@ -32,8 +32,9 @@
    for byte what was uploaded, and a finished audit never changes.
 6. Nobody else can see or change my traces and audits, and my audit never waits for their whole
    backlog.
-7. My open page hears of every audit of mine that finishes, and never drops an upload that I'm
-   choosing or sending because something else finished.
+7. Whichever tab I look at comes to show every audit of mine that has finished, without my reloading
+   it, and my other open tabs never block an upload. A tab never drops an upload that I'm choosing
+   or sending because something else finished, or because I looked away.
 8. If any payload in a trace shows that it's plain hex, no `x` in that trace is ever discarded as a
    prefix.
 

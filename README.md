@@ -27,6 +27,18 @@ Use the page, or:
 That finds a payload change at the sender's cycle 1, a drop at its cycle 2, and a duplicate at the
 receiver's cycle 2.
 
+## Several tabs
+
+Leave as many tabs open as you like. One that's in view updates itself. One that's out of view
+holds no connection, and catches up when you return to it, with any upload that you were choosing or
+sending still there. A browser allows six connections to a server, so these limits remain:
+- Up to four tabs in view hear of a change immediately. With more in view, some or all of them check
+  every two seconds instead. A window that's behind another may count as in view.
+- Uploads and downloads share the other connections, of which there are at least two. A request
+  waits its turn while they're all in use.
+- In a browser with no `BroadcastChannel`, such as Safari before 15.4, keep at most five tabs in
+  view, or the page hangs until one is put away.
+
 ## Traces
 
 A trace has a line for each cycle, `valid,ready,payload`, and cycles count from 0. Valid and ready
@@ -117,9 +129,9 @@ engineers; quotas, and that a deleted audit gives all of its share back; events;
 shows one engineer another's data.
 
 The page's script, src/dashboard.js, is tested by test/page.sh, against the built server: its forms,
-that one doesn't cut off another, and that the list updates itself despite slow or failed requests
-and a restart. That uses a small stand-in for a browser, and is skipped unless `nodejs` (20 or
-later) is on the PATH.
+that one doesn't cut off another, that the list updates itself despite slow or failed requests and a
+restart, and that all of it works with many tabs, in view or not. That uses a small stand-in for a
+browser, with six connections, and is skipped unless `nodejs` (20 or later) is on the PATH.
 
 slow/leaving.sh times other engineers' uploads while an account with a large backlog is deleted. The
 gate doesn't run it.

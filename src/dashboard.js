@@ -34,6 +34,7 @@ document.addEventListener("submit", async (event) => {
 // One fetch runs at a time, so that an old list can't replace a newer one.
 let isStale = false;
 let isFetching = false;
+let shown;
 
 async function refresh() {
   isStale = true;
@@ -45,7 +46,8 @@ async function refresh() {
       const reply = await fetch("/audit-list" + location.search);
       if (reply.status === 401 || reply.status === 400) return location.assign("/");
       if (!reply.ok) throw new Error(reply.statusText);
-      list.innerHTML = await reply.text();
+      const html = await reply.text();
+      if (html !== shown) list.innerHTML = shown = html; // Redrawing loses focus and selection.
     } catch {
       isStale = true;
       await new Promise((resume) => setTimeout(resume, 2000));
@@ -54,15 +56,53 @@ async function refresh() {
   isFetching = false;
 }
 
-// The browser reconnects by itself, unless it was refused.
+// A browser's tabs share six connections, and a stream keeps one for as long as it's open. So of
+// the tabs in view, only the four that came into view last have a stream, and the rest poll.
+const maxStreams = 4;
+const newerTabsInView = new Set();
+let events;
+let timer;
+
+// A stream begins with an event, so a tab catches up as soon as it opens one.
 function listen() {
-  const events = new EventSource("/events");
+  events?.close();
+  clearTimeout(timer);
+  if (document.hidden) return;
+  if (newerTabsInView.size >= maxStreams) return poll(2000);
+
+  events = new EventSource("/events");
   events.addEventListener("changed", refresh);
+
+  // The browser reconnects by itself, unless it was refused.
   events.addEventListener("error", () => {
-    if (events.readyState !== EventSource.CLOSED) return;
-    refresh();
-    setTimeout(listen, 5000);
+    if (events.readyState === EventSource.CLOSED) poll(5000);
   });
 }
 
-if (list) listen();
+function poll(wait) {
+  refresh();
+  timer = setTimeout(listen, wait);
+}
+
+// Each tab tells the others when it comes into view or leaves it. One that crashes can't, but that
+// only makes another poll when it needn't.
+function listenWhileInView() {
+  const id = Math.random();
+  const channel = globalThis.BroadcastChannel && new BroadcastChannel("tabs in view");
+  channel?.addEventListener("message", ({ data: other }) => {
+    if (other.hidden) return newerTabsInView.delete(other.id);
+    newerTabsInView.add(other.id);
+    if (newerTabsInView.size === maxStreams) listen();
+  });
+
+  const announce = () => {
+    channel?.postMessage({ id, hidden: document.hidden });
+    newerTabsInView.clear();
+    listen();
+  };
+
+  document.addEventListener("visibilitychange", announce);
+  announce();
+}
+
+if (list) listenWhileInView();

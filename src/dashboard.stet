@@ -1,5 +1,5 @@
 // An engineer's page. Its script sends the forms to the JSON routes, and fetches the list of audits
-// again at each event from /events.
+// again at each event from /events, while its tab is in view.
 import codec
 import markup
 import sha256

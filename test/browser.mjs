@@ -16,6 +16,9 @@ const maxConnections = 6;
 export class Browser {
   cookie = "";
   tabs = new Set();
+  hasChannels = true; // Safari had no BroadcastChannel until 15.4.
+  channels = new Set();
+  timerSpeed = 1; // A long test may run the script's timers faster.
   connections = 0; // How many are in use.
   #waiting = [];
 
@@ -99,7 +102,10 @@ export class Tab {
         replaceState: (_state, _title, next) => (location.search = new URL(next, origin).search),
       },
       fetch: send,
-      setTimeout: (then, ms) => sleep(ms, null, { signal }).then(then, () => {}),
+      setTimeout: (then, ms) =>
+        setTimeout(() => signal.aborted || then(), ms / this.browser.timerSpeed).unref(),
+      clearTimeout,
+      BroadcastChannel: this.browser.hasChannels ? channel(this.browser, signal) : undefined,
       EventSource: eventSource(send, signal, () => (this.events += 1)),
       FormData: function (form) {
         const fields = new FormData();
@@ -130,6 +136,7 @@ export class Tab {
     if (!this.#visit?.signal.aborted) this.page?.listeners.visibilitychange?.();
   }
 
+  // This ends the page with no warning, as a crash would.
   close() {
     this.#visit?.abort();
     this.browser.tabs.delete(this);
@@ -180,6 +187,26 @@ export class Tab {
     assert(isPrevented, "the browser would have sent the form itself");
     await handled;
   }
+}
+
+// A message reaches the browser's other open pages a little later, in the order it was posted.
+function channel({ channels }, signal) {
+  return class BroadcastChannel extends EventTarget {
+    constructor(name) {
+      super();
+      this.name = name;
+      channels.add(this);
+      signal.addEventListener("abort", () => channels.delete(this));
+    }
+
+    postMessage(data) {
+      for (const other of channels) {
+        if (other === this || other.name !== this.name) continue;
+        const event = new MessageEvent("message", { data: structuredClone(data) });
+        setTimeout(() => channels.has(other) && other.dispatchEvent(event), 5);
+      }
+    }
+  };
 }
 
 // As in a browser, a stream that breaks is opened again, and one that's refused stays closed.

@@ -24,6 +24,9 @@ async function until(condition, describe) {
 const shows = (tab, text) =>
   until(() => tab.text.includes(text), () => `expected "${text}" in: ${tab.text}`);
 
+const holds = (browser, count) =>
+  until(() => browser.connections === count, () => `it holds ${browser.connections} connections`);
+
 async function startServer() {
   server = spawn(process.env.PROGRAM, { stdio: "ignore", timeout: 300_000 });
   await until(() => ann.fetch("/healthz").catch(() => false), () => "the server didn't start");
@@ -187,23 +190,25 @@ await test("each open page shows audits as they finish, without loading again", 
   for (const tab of tabs) assert.equal(tab.loads, 1);
 });
 
-await test("with ten tabs open, each works and catches up when it's looked at", async (context) => {
-  const browser = await signUp("bo");
-  const tabs = await openTabs(context, browser, 10);
-  const [first, last] = [tabs[0], tabs[9]];
-  last.press("Audit", clean);
-  await shows(last, "Clean.");
+for (const [age, hasChannels] of [["current", true], ["old", false]]) {
+  await test(`ten tabs work and catch up when looked at (${age} browser)`, async (context) => {
+    const browser = Object.assign(await signUp(age), { hasChannels });
+    const tabs = await openTabs(context, browser, 10);
+    const [first, last] = [tabs[0], tabs[9]];
+    last.press("Audit", clean);
+    await shows(last, "Clean.");
 
-  browser.show(first);
-  await shows(first, "Clean.");
-  first.press("Delete");
-  await shows(first, "No audits yet.");
+    browser.show(first);
+    await shows(first, "Clean.");
+    first.press("Delete");
+    await shows(first, "No audits yet.");
 
-  browser.show(last);
-  await shows(last, "No audits yet.");
-  await openTabs(context, browser, 1);
-  for (const tab of tabs) assert.equal(tab.loads, 1);
-});
+    browser.show(last);
+    await shows(last, "No audits yet.");
+    await openTabs(context, browser, 1);
+    for (const tab of tabs) assert.equal(tab.loads, 1);
+  });
+}
 
 for (const [work, begin] of Object.entries(unfinishedWork)) {
   await test(`${work} is kept while its tab is out of view`, async (context) => {
@@ -221,6 +226,42 @@ for (const [work, begin] of Object.entries(unfinishedWork)) {
   });
 }
 
+await test("tabs side by side each get events, whatever came and went", async (context) => {
+  const tabs = await openTabs(context, ann, 10);
+  const pair = [tabs[0], tabs[1]];
+  ann.show(...tabs);
+  await sleep(500); // Time for these two to give up their streams.
+  ann.show(...pair);
+  const heard = pair.map((tab) => tab.events);
+  const hasHeard = (count) => pair.every((tab, at) => tab.events >= heard[at] + count);
+  await until(() => hasHeard(1), () => "a tab went on polling");
+  await holds(ann, 2);
+
+  await audit("side by side");
+  await until(() => hasHeard(2), () => "a tab never heard of the audit");
+  for (const tab of pair) await shows(tab, "side by side Faults found.");
+});
+
+await test("ten tabs in view leave two connections, and only redraw for news", async (context) => {
+  const tabs = [];
+  while (tabs.length < 10) tabs.push(await openList(context));
+  await sleep(2500); // Time for each tab with no stream to poll.
+  await holds(ann, 4);
+  for (const tab of tabs) assert.equal(tab.lists.length, 1);
+
+  tabs[0].press("Audit", { name: "crowded", ...lossy });
+  for (const tab of tabs) await shows(tab, "crowded Faults found.");
+});
+
+await test("a refused stream isn't tried again once its tab is out of view", async (context) => {
+  const tab = newTab(context);
+  answerNext(tab, "/events", refuse);
+  await shows(await tab.visit("/"), "Faults found.");
+  ann.show();
+  await sleep(5500);
+  assert.deepEqual({ events: tab.events, held: ann.connections }, { events: 0, held: 0 });
+});
+
 // Returns a function that draws a number below its argument. A seed always gives the same numbers.
 const drawFrom = (seed) => (limit) => (seed = (seed * 48271) % 2147483647) % limit;
 
@@ -228,10 +269,10 @@ const finishedIn = (tab) => [...tab.text.matchAll(/(\w+) Faults found/g)].map((i
 
 // Each round rearranges the tabs, with anything from one to all of them in view, and then changes
 // the audits. Several engineers do this at once, each in a browser of their own.
-await test("however tabs are arranged, each one in view works and is up to date", async (context) => {
+await test("however tabs are arranged, each in view works and is up to date", async (context) => {
   const wander = async (seed) => {
     const draw = drawFrom(seed);
-    const browser = await signUp(`seed${seed}`);
+    const browser = Object.assign(await signUp(`seed${seed}`), { timerSpeed: 5 });
     const tabs = [];
     let expected = [];
     for (let round = 0; round < 16; round++) {
