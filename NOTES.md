@@ -1,21 +1,7 @@
 # Notes
 
 ## Open questions about the spec
-1. **Does the link deliver in order?** We take it that it does. So two beats that swap places are
-   reported as one dropped and one duplicated, and not as clean.
-2. **What is a received beat that was never sent,** as when a payload is corrupted on the way? The
-   spec allows only matched or duplicated, so it's duplicated, and the beat that was sent is dropped.
-3. **Is it a payload change if valid is withdrawn on the same cycle?** The spec's rule doesn't ask
-   for valid to be high on the later cycle, so such a cycle gets both flags.
-4. **Do the two sides share a clock?** We don't assume so. Beats are matched by payload and order,
-   and a cycle number on one side is never compared with one on the other.
-5. **May a beat that arrived once be blamed, if that takes no more faults?** We report the fewest
-   drops and duplicates, and don't ask that a duplicate repeat anything. So with `c c c b c` sent
-   and `c c b c c` received, `b` is reported as dropped and as duplicated, though one lost `c` and
-   one repeated `c` would explain it. The counts are the lowest possible, but where payloads repeat,
-   the cycles may not be the faulty ones. Blaming only true repeats would sometimes report more
-   faults, and needs to know whether the link repeats only its last beat or can replay several.
-6. **Should the quota be a hard limit?** A queued audit's report doesn't count until it's saved, and
+1. **Should the quota be a hard limit?** A queued audit's report doesn't count until it's saved, and
    is never refused. Reports of narrow payloads are about ten times their traces, so a burst of
    uploads can take ten times the quota. The alternative is to set room aside for each report at
    upload, which would refuse some bursts that fit today.
@@ -39,6 +25,13 @@
    prefix.
 
 ## Other rules
+- The link delivers in order, so two beats that swap places are one dropped and one duplicated.
+- A received beat that was never sent is duplicated, and the beat that was sent in its place is
+  dropped.
+- A withdrawal with a new payload gets both flags.
+- The two sides aren't assumed to share a clock. Beats are matched by payload and order, and a cycle
+  number on one side is never compared with one on the other.
+- The fewest faults are reported, and a duplicate needn't repeat anything.
 - Both sides are checked for payload changes and withdrawals, and each flag names its side.
 - A trace that ends during a stall isn't flagged for it.
 - A beat that's still on its way when the receiver's trace ends is reported as dropped.

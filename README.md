@@ -79,6 +79,10 @@ A report has the `summary`, each side's `payload_changes` and `withdrawals` in `
 `receiver_flags`, and every beat in `beats.sent` and `beats.received`. A beat has its `cycle`,
 `payload` and `status`, and if it's matched, its `partner`'s index in the other list.
 
+**Where payloads repeat, the counts are the lowest possible, but the cycles may not be the faulty
+ones.** With `c c c b c` sent and `c c b c c` received, `b` is reported as dropped and as
+duplicated, though one lost `c` and one repeated `c` would explain it as well.
+
 ## What's proved
 
 For any trace, once its lines have been split into fields and put in lower case:

@@ -97,3 +97,13 @@ test "an unknown digit after a prefix matches one in plain hex" {
   expect report.summary.is_clean
   expect report.sent_payloads() == ["4", "x5"] and report.received_payloads() == ["4", "x5"]
 }
+
+// README.md warns of this: `b` arrived once, and one lost `c` and one repeated `c` would also do.
+test "where payloads repeat, the fewest faults are reported" {
+  report = audit_of("1,1,c 1,1,c 1,1,c 1,1,b 1,1,c", "1,1,c 1,1,c 1,1,b 1,1,c 1,1,c")
+  expect report.counts() == (4, 1, 1)
+  expect report.summary.first_findings == [
+    Finding { side: :sender, cycle: 3, fault: :dropped },
+    Finding { side: :receiver, cycle: 2, fault: :duplicated },
+  ]
+}
