@@ -1,10 +1,7 @@
 # Notes
 
 ## Open questions about the spec
-1. **Should the quota be a hard limit?** A queued audit's report doesn't count until it's saved, and
-   is never refused. Reports of narrow payloads are about ten times their traces, so a burst of
-   uploads can take ten times the quota. The alternative is to set room aside for each report at
-   upload, which would refuse some bursts that fit today.
+None.
 
 ## Rules that must always hold
 1. A beat is listed exactly when valid and ready were both high on one cycle, and it's listed once.
@@ -46,8 +43,9 @@
 - An audit fails only if it panics, takes over two minutes of CPU time, or was run on a copy of the
   traces that differs from the upload. Anything else, such as a full or unreadable disk, leaves it
   queued to be tried again.
-- Traces and reports both count toward the quota, and an upload that would pass it gets 403. A report
-  is always saved, so those of queued audits can take an engineer past their quota.
+- Traces and reports both count toward the quota, and an upload that would pass it gets 403. No room
+  is set aside for a report, so a burst isn't refused for reports that don't exist yet. A report is
+  always saved, so those of queued audits can take an engineer past their quota.
 - A deleted audit is gone at once, and so is all that it counted toward the quota, even if it was
   running. Its traces may stay in the store's files for a day.
 - A deleted account is gone at once, and its audits are then removed one at a time.

@@ -16,6 +16,12 @@ environment variables: `HOST`, `PORT`, `HOSTS` (the names that it answers to), `
 by default `data`, where it reserves up to 350 MB) and `QUOTA_BYTES` (each engineer's storage, by
 default 1 GiB).
 
+**A burst of uploads can take an engineer to about 12 times `QUOTA_BYTES`.** A report only counts
+once it's saved, and is never refused. One burst was measured at 10.3 times. The worst case is long
+traces with one-digit payloads that all match, which reached 12.0. So allow each engineer 12.2 times
+the quota, and 2 KB more for each audit (20 MB at most). The store also has a second copy of each
+queued pair, which counts toward no quota and may stay for a day.
+
 Use the page, or:
 
     printf '1,0,a\n1,1,b\n1,1,c\n' > sender.csv
@@ -129,8 +135,8 @@ Storing them and reading them back aren't proved.
 
 **Only tested:** storing traces, and splitting them into cycles and fields; writing reports, and the
 page's HTML; that an accepted upload is audited despite crashes and disk faults; turns between
-engineers; quotas, and that a deleted audit gives all of its share back; events; and that no route
-shows one engineer another's data.
+engineers; quotas, how large a report can be, and that a deleted audit gives all of its share back;
+events; and that no route shows one engineer another's data.
 
 The page's script, src/dashboard.js, is tested by test/page.sh, against the built server: its forms,
 that one doesn't cut off another, that the list updates itself despite slow or failed requests and a

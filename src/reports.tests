@@ -42,6 +42,19 @@ test "a summary counts both sides' flags, and shows each side's first ten findin
   expect summary.first_findings.map(it => it.cycle) == [0, 2, 2, 3, 5, 5, 6, 8, 8, 9, 1, 1]
 }
 
+// README.md tells the operator to allow for this. test/run.sh tries the longest trace.
+test "a pair and its report take at most 12.2 times the pair, and 2 KB" (
+  sender: List<(Bool, Bool, Bool)>,
+  receiver: List<(Bool, Bool, Bool)>,
+) {
+  texts = [sender, receiver].map(rows => {
+    rows.map(((valid, ready, bit)) => "{Int(valid)},{Int(ready)},{Int(bit)}").join(" ")
+  })
+
+  pair_size = texts[0].size + texts[1].size
+  expect pair_size + json.encode(audit_of(texts[0], texts[1])).size <= pair_size * 122 / 10 + 2000
+}
+
 // The numbers of matched, dropped and duplicated beats.
 fn Report.counts(self) -> (Int, Int, Int) {
   (@summary.matched, @summary.dropped, @summary.duplicated)

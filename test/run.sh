@@ -12,6 +12,13 @@ start() {
 
 as_ann() { curl -sS -b cookies -c cookies "$@"; }
 upload() { as_ann "$URL/audits" -F "sender=@$1" -F "receiver=@$2"; }
+id_of() { sed 's/.*"id":"\([^"]*\)".*/\1/'; }
+
+wait_for_audit() {
+  for _ in $(seq 240); do
+    case $(as_ann "$URL/audits/$1") in *'"status":"queued"'*) sleep 0.5 ;; *) break ;; esac
+  done
+}
 
 # Fails unless the text in $1 contains $2.
 expect() {
@@ -32,21 +39,27 @@ awk 'BEGIN {
   }
 }'
 
-id=$(upload sender.csv receiver.csv | sed 's/.*"id":"\([^"]*\)".*/\1/')
+id=$(upload sender.csv receiver.csv | id_of)
 
 # The audit outlasts a crash, which usually comes while it's running.
 kill -9 "$server"
 wait "$server" 2>/dev/null || true
 start
-for _ in $(seq 240); do
-  case $(as_ann "$URL/audits/$id") in *'"status":"queued"'*) sleep 0.5 ;; *) break ;; esac
-done
+wait_for_audit "$id"
 
 expect "$(as_ann "$URL/audits/$id")" '"matched":225000,"dropped":25000,"duplicated":25000'
 as_ann -f "$URL/audits/$id/report" >report.json
 test "$(tr '{' '\n' <report.json | grep -c '"status"')" = 500000
 as_ann -f "$URL/audits/$id/sender" | cmp - sender.csv
 expect "$(as_ann -N --max-time 2 "$URL/events" 2>/dev/null || true)" changed
+
+# This pair has the largest report for its size. README.md allows 12.2 times a pair for the two.
+yes 1,1,a | head -n 250000 >narrow.csv
+id=$(upload narrow.csv narrow.csv | id_of)
+wait_for_audit "$id"
+as_ann -f "$URL/audits/$id/report" >report.json
+pair_bytes=$((2 * $(wc -c <narrow.csv)))
+test $((pair_bytes + $(wc -c <report.json))) -le $((pair_bytes * 122 / 10))
 
 # One more cycle, or one byte over 16 MiB, is refused.
 { cat sender.csv; echo 0,0,0; } >too_long.csv
