@@ -20,6 +20,10 @@ None.
    or sending because something else finished, or because I looked away.
 8. If any payload in a trace shows that it's plain hex, no `x` in that trace is ever discarded as a
    prefix.
+9. Every unmatched beat has exactly one cause, paired beats name each other, and a diff marks exactly
+   what differs.
+10. The findings file has every finding once, and nothing else.
+11. Causes never change a match, a status, an existing count or whether an audit is clean.
 
 ## Other rules
 - The link delivers in order, so two beats that swap places are one dropped and one duplicated.
@@ -34,6 +38,24 @@ None.
 - A beat that's still on its way when the receiver's trace ends is reported as dropped.
 - If either of two equal beats could be matched, with the other matches left as they are, the
   earlier one is. So it's the later copy that's dropped or duplicated.
+- A beat's gap is the number of matched beats before it on its side. Causes are given in these steps,
+  each to the beats that have none yet:
+  1. `reordered`: each dropped beat, in order, is paired with the earliest duplicated beat that has
+     its payload, and whose gap differs from its own by at most 8.
+  2. `repeated`: a duplicated beat with the payload of any of the 8 beats received just before it,
+     whatever their status or cause.
+  3. `corrupted`: within each gap, dropped and duplicated beats are paired first with first, until
+     either runs out.
+  4. Any other dropped beat is `trailing` if no matched beat follows it, and otherwise `lost`. Any
+     other duplicated beat is `unexpected`.
+- A diff aligns two payloads at the right, padded with zeros. Equal digits give 0. Unequal ones give
+  `x` if either is `x` or `z`, and otherwise their exclusive or. It has no leading zeros.
+- Bad bits are ranked by how many corrupted pairs they rose, fell or were unknown in, and then lowest
+  first. An `x` in a diff makes all four of its bits unknown. A payload change adds no bad bits.
+- The findings file has the sender's findings and then the receiver's, each in order of cycle. Within
+  a cycle, a payload change comes first. The summary's first findings are in the same order.
+- An audit that finished before there were causes has no causes, bad bits or details of findings, and
+  its findings file gets 409. One that was still queued gets them all.
 - A trace is prefixed if every cycle's payload, idle or not, is a lone `0` or begins with `0x` and
   has more after it. In any other trace, nothing is a prefix. No trace is refused for its style.
 - Payloads are compared without regard to case or leading zeros. An `x` or a `z` equals only itself.
@@ -43,12 +65,13 @@ None.
 - An audit fails only if it panics, takes over two minutes of CPU time, or was run on a copy of the
   traces that differs from the upload. Anything else, such as a full or unreadable disk, leaves it
   queued to be tried again.
-- Traces and reports both count toward the quota, and an upload that would pass it gets 403. No room
-  is set aside for a report, so a burst isn't refused for reports that don't exist yet. A report is
-  always saved, so those of queued audits can take an engineer past their quota.
+- Traces, reports and findings files all count toward the quota, and an upload that would pass it
+  gets 403. No room is set aside for a report or a findings file, so a burst isn't refused for those
+  that don't exist yet. They're always saved, so those of queued audits can take an engineer past
+  their quota.
 - A deleted audit is gone at once, and so is all that it counted toward the quota, even if it was
   running. Its traces may stay in the store's files for a day.
 - A deleted account is gone at once, and its audits are then removed one at a time.
-- A report whose saving was cut off counts toward no quota, and its file is removed by the next
-  start. After a power cut at that moment, the file may be left in DATA/blobs for good.
+- A report or a findings file whose saving was cut off counts toward no quota, and is removed by the
+  next start. After a power cut at that moment, it may be left in DATA/blobs for good.
 - Someone else's audit gets 404, as if it didn't exist.
