@@ -23,3 +23,31 @@ pub fn is_subsequence(part: [Text], whole: [Text]) -> Bool {
 
   found == part.size
 }
+
+pub type Digit = Int where 0 <= it < 18
+
+const digits = "0123456789abcdefxz"
+
+// A payload as it's listed, with no leading zeros.
+pub fn payload_of(values: [Digit]) -> Text {
+  unpadded(values.map(value => digits[value..value + 1]).join(""))
+}
+
+fn unpadded(payload: Str) -> Text {
+  rest = payload[payload.skip(0, "0")..]
+  if rest.is_empty() { "0" } else { rest }
+}
+
+fn value_of(digit: u8) -> Int { digits.find(digit) else panic("a test made a bad payload") }
+
+pub fn diff(a: Str, b: Str) -> Text {
+  width = max(a.size, b.size)
+  (left, right) = (a.pad_start(width, '0'), b.pad_start(width, '0'))
+  var marks = ""
+  for at in 0..width {
+    (l, r) = (value_of(left[at]), value_of(right[at]))
+    marks += if l == r { "0" } else if l > 15 or r > 15 { "x" } else { (l ^ r).hex(1) }
+  }
+
+  unpadded(marks)
+}
