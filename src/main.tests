@@ -42,7 +42,8 @@ test "an upload is queued, and then gets a summary and a report" with scenarios 
 
     report = ann.get("{path}/report")
     expect report.json_at("summary") == audit.json_at("summary")
-    expect report.json_at("beats.sent.1") == `{"status":"dropped","cycle":2,"payload":"c"}`
+    expect report.json_at("beats.sent.1")
+      == `{"status":"dropped","cycle":2,"payload":"c","cause":"trailing"}`
   })
 }
 
@@ -53,7 +54,7 @@ test "an unknown digit in an uploaded trace reaches its report" with scenarios {
     expect gets_done(ann, path_of(reply))
     expect ann.get("/audit-list").body.contains("Faults found.")
     expect ann.get("{path_of(reply)}/report").json_at("beats.received.1")
-      == `{"status":"duplicated","cycle":1,"payload":"x5"}`
+      == `{"status":"duplicated","cycle":1,"payload":"x5","cause":"corrupted","other":1,"diff":"x0"}`
   })
 }
 

@@ -9,8 +9,20 @@ import ./textbook { is_common, is_subsequence }
 // `partner` is the index of the matching beat in the other side's list.
 pub data Match { cycle: Size, payload: Text, partner: Size }
 
-pub type Sent = matched(Match) | dropped(Beat)
-pub type Received = matched(Match) | duplicated(Beat)
+pub type Cause = reordered | repeated | corrupted | lost | trailing | unexpected
+
+// The last three fields are left for src/causes.stet to fill in. `other` is the index of the beat
+// that this one is paired with, in the other side's list.
+pub data Unmatched {
+  cycle: Size,
+  payload: Text,
+  cause: Cause? = none,
+  other: Size? = none,
+  diff: Text? = none,
+}
+
+pub type Sent = matched(Match) | dropped(Unmatched)
+pub type Received = matched(Match) | duplicated(Unmatched)
 pub Sent is Json { tag = :member("status") }
 pub Received is Json { tag = :member("status") }
 
@@ -19,14 +31,14 @@ pub data Matching { sent: List<Sent>, received: List<Received> }
 spec fn is_sent_as(fate: Sent, beat: Beat) -> Bool {
   match fate {
     :matched(it) => it.cycle == beat.cycle and it.payload == beat.payload
-    :dropped(it) => it == beat
+    :dropped(it) => it.cycle == beat.cycle and it.payload == beat.payload
   }
 }
 
 spec fn is_received_as(fate: Received, beat: Beat) -> Bool {
   match fate {
     :matched(it) => it.cycle == beat.cycle and it.payload == beat.payload
-    :duplicated(it) => it == beat
+    :duplicated(it) => it.cycle == beat.cycle and it.payload == beat.payload
   }
 }
 
@@ -49,6 +61,20 @@ pub spec fn Received.cycle(self) -> Int {
   match self {
     :matched(it) => it.cycle
     :duplicated(it) => it.cycle
+  }
+}
+
+pub fn Sent.payload(self) -> Str {
+  match self {
+    :matched(it) => it.payload
+    :dropped(it) => it.payload
+  }
+}
+
+pub fn Received.payload(self) -> Str {
+  match self {
+    :matched(it) => it.payload
+    :duplicated(it) => it.payload
   }
 }
 
@@ -196,9 +222,11 @@ fn follow_guide(sent: [Beat], received: [Beat], guide: [Text]) -> Matching {
       spec sent_from = s + 1
       spec received_from = r + 1
     } else if s < sent.size and (r == received.size or guide.get(matches) != sent[s].payload) {
-      done.sent.push(:dropped(sent[s]))
+      Beat { cycle, payload } = sent[s]
+      done.sent.push(:dropped(Unmatched { cycle, payload }))
     } else {
-      done.received.push(:duplicated(received[r]))
+      Beat { cycle, payload } = received[r]
+      done.received.push(:duplicated(Unmatched { cycle, payload }))
     }
   }
 

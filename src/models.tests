@@ -51,3 +51,62 @@ pub fn diff(a: Str, b: Str) -> Text {
 
   unpadded(marks)
 }
+
+// A beat, as the model of causes sees it. `cause` is empty until it has one.
+pub data ModelBeat {
+  payload: Text,
+  is_matched: Bool,
+  cause: Text = "",
+  other: Int? = none,
+  diff: Text? = none,
+}
+
+fn ModelBeat.is_open(self) -> Bool { not @is_matched and @cause.is_empty() }
+
+fn gap(side: [ModelBeat], at: Int) -> Int { side[..at].count(it => it.is_matched) }
+
+fn open_in_gap(side: [ModelBeat], wanted: Int) -> List<Int> {
+  List.filled_by(side.size, at => at).filter(at => side[at].is_open() and gap(side, at) == wanted)
+}
+
+// The four steps, word for word.
+pub fn give_causes(edit sent: List<ModelBeat>, edit received: List<ModelBeat>) {
+  for s in 0..sent.size {
+    for r in 0..received.size {
+      is_near = (gap(sent, s) - gap(received, r)).abs() <= 8
+      is_same = sent[s].payload == received[r].payload
+      if sent[s].is_open() and received[r].is_open() and is_same and is_near {
+        sent[s] = ModelBeat { ..sent[s], cause: "reordered", other: r }
+        received[r] = ModelBeat { ..received[r], cause: "reordered", other: s }
+      }
+    }
+  }
+
+  for r in 0..received.size {
+    for back in 1..=8 {
+      if received[r].is_open() and back <= r and received[r - back].payload == received[r].payload {
+        received[r].cause = "repeated"
+      }
+    }
+  }
+
+  for each_gap in 0..=sent.size {
+    (drops, duplicates) = (open_in_gap(sent, each_gap), open_in_gap(received, each_gap))
+    for at in 0..min(drops.size, duplicates.size) {
+      (s, r) = (drops[at], duplicates[at])
+      marks = diff(sent[s].payload, received[r].payload)
+      sent[s] = ModelBeat { ..sent[s], cause: "corrupted", other: r, diff: marks }
+      received[r] = ModelBeat { ..received[r], cause: "corrupted", other: s, diff: marks }
+    }
+  }
+
+  for s in 0..sent.size {
+    if sent[s].is_open() {
+      sent[s].cause = if sent[s..].any(it => it.is_matched) { "lost" } else { "trailing" }
+    }
+  }
+
+  for edit beat in received {
+    if beat.is_open() { beat.cause = "unexpected" }
+  }
+}

@@ -1,6 +1,7 @@
 // The audit of a trace pair: everything that was found, and a summary that's small enough to keep
 // in a row. These types are sent to clients as they are.
 import json { Json }
+import ./causes
 import ./handshake { PayloadChange, Withdrawal }
 import ./matching { Matching, Received, Sent }
 import ./textbook
@@ -74,7 +75,9 @@ pub fn audit(sender: [Cycle], receiver: [Cycle]) -> Report {
       and holds_every_stall(sender)
       and holds_every_stall(receiver))
 
-  beats = matching.match_beats(handshake.accepted_beats(sender), handshake.accepted_beats(receiver))
+  var beats =
+    matching.match_beats(handshake.accepted_beats(sender), handshake.accepted_beats(receiver))
+  causes.explain(edit beats)
   (sender_flags, receiver_flags) = (flags_in(sender), flags_in(receiver))
   Report {
     summary: summarize(beats, sender_flags, receiver_flags),

@@ -29,9 +29,9 @@ test "a report has every kind of fault, as JSON" {
     `"sender_flags":{"payload_changes":[{"cycle":1,"before":"a","after":"b"}],"withdrawals":[]},`,
     `"receiver_flags":{"payload_changes":[],"withdrawals":[{"cycle":1,"payload":"b"}]},`,
     `"beats":{"sent":[{"status":"matched","cycle":1,"payload":"b","partner":0},`,
-    `{"status":"dropped","cycle":2,"payload":"c"}],`,
+    `{"status":"dropped","cycle":2,"payload":"c","cause":"trailing"}],`,
     `"received":[{"status":"matched","cycle":2,"payload":"b","partner":0},`,
-    `{"status":"duplicated","cycle":3,"payload":"b"}]}}`,
+    `{"status":"duplicated","cycle":3,"payload":"b","cause":"repeated"}]}}`,
   ]
   expect json.encode(report) == expected.join("")
 }
