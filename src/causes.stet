@@ -101,3 +101,32 @@ fn mark_the_rest(edit beats: Matching) {
     if edit fate is :duplicated(it) and it.cause is none { it.cause = :unexpected }
   }
 }
+
+// A pair counts once.
+pub data CauseCounts {
+  reordered: Size,
+  repeated: Size,
+  corrupted: Size,
+  lost: Size,
+  trailing: Size,
+  unexpected: Size,
+}
+
+pub fn count(beats: Matching) -> CauseCounts {
+  CauseCounts {
+    reordered: count_drops(beats.sent, :reordered),
+    repeated: count_duplicates(beats.received, :repeated),
+    corrupted: count_drops(beats.sent, :corrupted),
+    lost: count_drops(beats.sent, :lost),
+    trailing: count_drops(beats.sent, :trailing),
+    unexpected: count_duplicates(beats.received, :unexpected),
+  }
+}
+
+fn count_drops(sent: [Sent], cause: Cause) -> Size {
+  sent.count(fate => fate is :dropped(it) and it.cause == cause)
+}
+
+fn count_duplicates(received: [Received], cause: Cause) -> Size {
+  received.count(fate => fate is :duplicated(it) and it.cause == cause)
+}

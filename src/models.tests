@@ -110,3 +110,30 @@ pub fn give_causes(edit sent: List<ModelBeat>, edit received: List<ModelBeat>) {
     if beat.is_open() { beat.cause = "unexpected" }
   }
 }
+
+// Each is (bit, rose, fell, unknown). A pair is what was sent, and what arrived.
+pub fn bad_bits(pairs: [(Text, Text)]) -> List<(Int, Int, Int, Int)> {
+  width = pairs.map(((sent, arrived)) => max(sent.size, arrived.size)).max() else 0
+  padded =
+    pairs.map(((sent, arrived)) => (sent.pad_start(width, '0'), arrived.pad_start(width, '0')))
+  var bits = List<(Int, Int, Int, Int)>()
+  for bit in 0..4 * width {
+    var rose = 0, fell = 0, unknown = 0
+    for (sent, arrived) in padded {
+      (was, now) = (value_of(sent[width - 1 - bit / 4]), value_of(arrived[width - 1 - bit / 4]))
+      (was_high, is_high) = ((was >> (bit % 4)) % 2 == 1, (now >> (bit % 4)) % 2 == 1)
+      if was > 15 or now > 15 {
+        unknown += Int(was != now)
+      } else {
+        rose += Int(is_high and not was_high)
+        fell += Int(was_high and not is_high)
+      }
+    }
+
+    if rose + fell + unknown > 0 { bits.push((bit, rose, fell, unknown)) }
+  }
+
+  bits.sort_by(((bit, rose, fell, unknown)) => (-(rose + fell + unknown), bit))
+  bits.truncate(8)
+  bits
+}

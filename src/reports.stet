@@ -1,7 +1,8 @@
 // The audit of a trace pair: everything that was found, and a summary that's small enough to keep
 // in a row. These types are sent to clients as they are.
 import json { Json }
-import ./causes
+import ./bad_bits { BadBit }
+import ./causes { CauseCounts }
 import ./handshake { PayloadChange, Withdrawal }
 import ./matching { Matching, Received, Sent }
 import ./textbook
@@ -28,6 +29,10 @@ pub data Summary is Json {
   payload_changes: Int,
   withdrawals: Int,
   first_findings: List<Finding>,
+
+  // These are none only in an audit that finished before there were causes.
+  causes: CauseCounts? = none,
+  bad_bits: List<BadBit>? = none,
 }
 
 pub type Side = sender | receiver
@@ -130,5 +135,7 @@ fn summarize(beats: Matching, sender: Flags, receiver: Flags) -> Summary {
     payload_changes,
     withdrawals,
     first_findings: first_findings(beats, sender, receiver),
+    causes: causes.count(beats),
+    bad_bits: bad_bits.worst(beats.received),
   }
 }

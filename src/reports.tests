@@ -1,6 +1,26 @@
+import random
+
 // Audits two traces whose cycles are separated by spaces.
 fn audit_of(sender: Str, receiver: Str) -> Report {
   audit(traces.parse(sender.replace(" ", "\n")), traces.parse(receiver.replace(" ", "\n")))
+}
+
+// The same, for traces in which a bare payload such as `a` stands for `1,1,a`.
+fn audit_of_beats(sender: Str, receiver: Str) -> Report {
+  lines = [sender, receiver].map(trace => {
+    trace.words().map(line => if line.has(',') { copy line } else { "1,1,{line}" }).join(" ")
+  })
+
+  audit_of(lines[0], lines[1])
+}
+
+const no_causes = CauseCounts {
+  reordered: 0,
+  repeated: 0,
+  corrupted: 0,
+  lost: 0,
+  trailing: 0,
+  unexpected: 0,
 }
 
 test "a pair with stalls and latency is clean" {
@@ -14,6 +34,8 @@ test "a pair with stalls and latency is clean" {
     payload_changes: 0,
     withdrawals: 0,
     first_findings: [],
+    causes: no_causes,
+    bad_bits: some([]),
   }
 }
 
@@ -25,7 +47,9 @@ test "a report has every kind of fault, as JSON" {
     `{"side":"sender","cycle":1,"fault":"payload_changed"},`,
     `{"side":"sender","cycle":2,"fault":"dropped"},`,
     `{"side":"receiver","cycle":1,"fault":"valid_withdrawn"},`,
-    `{"side":"receiver","cycle":3,"fault":"duplicated"}]},`,
+    `{"side":"receiver","cycle":3,"fault":"duplicated"}],`,
+    `"causes":{"reordered":0,"repeated":1,"corrupted":0,"lost":0,"trailing":1,"unexpected":0},`,
+    `"bad_bits":[]},`,
     `"sender_flags":{"payload_changes":[{"cycle":1,"before":"a","after":"b"}],"withdrawals":[]},`,
     `"receiver_flags":{"payload_changes":[],"withdrawals":[{"cycle":1,"payload":"b"}]},`,
     `"beats":{"sent":[{"status":"matched","cycle":1,"payload":"b","partner":0},`,
@@ -60,19 +84,9 @@ fn Report.counts(self) -> (Int, Int, Int) {
   (@summary.matched, @summary.dropped, @summary.duplicated)
 }
 
-fn Report.sent_payloads(self) -> List<Text> {
-  @beats.sent.map(fate => match fate {
-    :matched(it) => it.payload
-    :dropped(it) => it.payload
-  })
-}
+fn Report.sent_payloads(self) -> List<Text> { @beats.sent.map(fate => copy fate.payload()) }
 
-fn Report.received_payloads(self) -> List<Text> {
-  @beats.received.map(fate => match fate {
-    :matched(it) => it.payload
-    :duplicated(it) => it.payload
-  })
-}
+fn Report.received_payloads(self) -> List<Text> { @beats.received.map(fate => copy fate.payload()) }
 
 test "a beat that arrives with an unknown digit after a zero isn't clean" {
   report = audit_of("1,1,004 1,1,005 1,1,006", "1,1,004 1,1,0x5 1,1,006")
@@ -119,4 +133,59 @@ test "where payloads repeat, the fewest faults are reported" {
     Finding { side: :sender, cycle: 3, fault: :dropped },
     Finding { side: :receiver, cycle: 2, fault: :duplicated },
   ]
+}
+
+test "a summary counts corrupted pairs once, and names their bad bits" {
+  report = audit_of_beats("a1 2 b3 104 c5 7f", "a1 12 b3 14 c5 7x")
+  expect report.counts() == (3, 3, 3)
+  expect report.summary.causes == CauseCounts { ..no_causes, corrupted: 3 }
+  expect report.summary.bad_bits?.map(it => it.bit) == some([4, 0, 1, 2, 3, 8])
+  expect json.encode(report.summary)
+    .contains(`"bad_bits":[{"bit":4,"rose":2,"fell":0,"unknown":0},{"bit":0,`)
+}
+
+test "a summary counts each cause, and only corrupted beats have bad bits" {
+  eight = "1 2 3 4 5 6 7 8"
+  (sender, receiver, counts): (Text, Text, CauseCounts) = each(
+    ("a b c d e f", "a b a b c e", CauseCounts { ..no_causes, repeated: 2, lost: 1, trailing: 1 }),
+    ("a b c", "a a c", CauseCounts { ..no_causes, lost: 1, repeated: 1 }),
+    ("a {eight}", "{eight} a", CauseCounts { ..no_causes, reordered: 1 }),
+    ("a {eight} 9", "{eight} 9 a", CauseCounts { ..no_causes, lost: 1, unexpected: 1 }),
+    ("{eight} 9", "{eight} 9 2", CauseCounts { ..no_causes, repeated: 1 }),
+    ("{eight} 9", "{eight} 9 1", CauseCounts { ..no_causes, unexpected: 1 }),
+    ("a b c", "a", CauseCounts { ..no_causes, trailing: 2 }),
+  )
+
+  summary = audit_of_beats(sender, receiver).summary
+  expect summary.causes == counts and summary.bad_bits == some([]) and not summary.is_clean
+}
+
+test "beats that trail a corrupted pair add no bad bits" {
+  summary = audit_of_beats("10 20 30 40", "11 21").summary
+  expect summary.causes == CauseCounts { ..no_causes, corrupted: 2, trailing: 2 }
+  expect summary.bad_bits == some([BadBit { bit: 0, rose: 2, fell: 0, unknown: 0 }])
+}
+
+test "a payload change adds no bad bits" {
+  expect audit_of_beats("1,0,5 0,0,7 a b c", "a f c 9").summary.bad_bits
+    == some([BadBit { bit: 2, rose: 1, fell: 0, unknown: 0 }])
+}
+
+test "a bit that's stuck high over 1,000 wide beats is the one bad bit" {
+  var rng = random.new(1)
+  sent = List.filled_by(1000, _ => rng.below(1 << 32))
+  hit = sent.count(it => (it & 0x2000) == 0)
+  summary = audit_of_beats(
+    sent.map(it => it.hex(8)).join(" "),
+    sent.map(it => (it | 0x2000).hex(8)).join(" "),
+  ).summary
+  expect summary.causes == CauseCounts { ..no_causes, corrupted: hit }
+  expect summary.bad_bits == some([BadBit { bit: 13, rose: hit, fell: 0, unknown: 0 }])
+}
+
+// README.md warns of this.
+test "a stuck bit in payloads that count upward looks like losses and repeats" {
+  summary = audit_of_beats("0 1 2 3 4 5", "1 1 3 3 5 5").summary
+  expect summary.causes == CauseCounts { ..no_causes, lost: 3, repeated: 3 }
+  expect summary.bad_bits == some([])
 }
