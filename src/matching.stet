@@ -50,14 +50,14 @@ pub spec fn Matching.accounts_for(self, sent: [Beat], received: [Beat]) -> Bool 
     and (every i in 0..received.size { is_received_as(@received[i], received[i]) })
 }
 
-pub spec fn Sent.cycle(self) -> Int {
+pub fn Sent.cycle(self) -> Size {
   match self {
     :matched(it) => it.cycle
     :dropped(it) => it.cycle
   }
 }
 
-pub spec fn Received.cycle(self) -> Int {
+pub fn Received.cycle(self) -> Size {
   match self {
     :matched(it) => it.cycle
     :duplicated(it) => it.cycle

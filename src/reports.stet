@@ -3,12 +3,13 @@
 import json { Json }
 import ./bad_bits { BadBit }
 import ./causes { CauseCounts }
+import ./diffs
 import ./handshake { PayloadChange, Withdrawal }
-import ./matching { Matching, Received, Sent }
+import ./matching { Cause, Matching, Unmatched }
 import ./textbook
 import ./traces { Cycle }
 
-part first_findings
+part findings, first_findings
 
 pub data Report is Json {
   summary: Summary,
@@ -37,7 +38,20 @@ pub data Summary is Json {
 
 pub type Side = sender | receiver
 pub type Fault = payload_changed | valid_withdrawn | dropped | duplicated
-pub data Finding { side: Side, cycle: Size, fault: Fault }
+
+// The other cycle and payload are those of the beat that this one is paired with, or for a payload
+// change, of the cycle before. An audit that finished before there were causes has only the first
+// three fields.
+pub data Finding {
+  side: Side,
+  cycle: Size,
+  fault: Fault,
+  cause: Cause? = none,
+  payload: Text? = none,
+  other_cycle: Size? = none,
+  other_payload: Text? = none,
+  diff: Text? = none,
+}
 
 spec fn Flags.describes(self, trace: [Cycle]) -> Bool {
   handshake.lists_payload_changes(@payload_changes, trace)

@@ -44,10 +44,11 @@ test "a report has every kind of fault, as JSON" {
   expected = [
     `{"summary":{"is_clean":false,"sent":2,"received":2,"matched":1,"dropped":1,"duplicated":1,`,
     `"payload_changes":1,"withdrawals":1,"first_findings":[`,
-    `{"side":"sender","cycle":1,"fault":"payload_changed"},`,
-    `{"side":"sender","cycle":2,"fault":"dropped"},`,
-    `{"side":"receiver","cycle":1,"fault":"valid_withdrawn"},`,
-    `{"side":"receiver","cycle":3,"fault":"duplicated"}],`,
+    `{"side":"sender","cycle":1,"fault":"payload_changed","payload":"b",`,
+    `"other_cycle":0,"other_payload":"a","diff":"1"},`,
+    `{"side":"sender","cycle":2,"fault":"dropped","cause":"trailing","payload":"c"},`,
+    `{"side":"receiver","cycle":1,"fault":"valid_withdrawn","payload":"b"},`,
+    `{"side":"receiver","cycle":3,"fault":"duplicated","cause":"repeated","payload":"b"}],`,
     `"causes":{"reordered":0,"repeated":1,"corrupted":0,"lost":0,"trailing":1,"unexpected":0},`,
     `"bad_bits":[]},`,
     `"sender_flags":{"payload_changes":[{"cycle":1,"before":"a","after":"b"}],"withdrawals":[]},`,
@@ -93,8 +94,26 @@ test "a beat that arrives with an unknown digit after a zero isn't clean" {
   expect not report.summary.is_clean and report.counts() == (2, 1, 1)
   expect report.received_payloads() == ["4", "x5", "6"]
   expect report.summary.first_findings == [
-    Finding { side: :sender, cycle: 1, fault: :dropped },
-    Finding { side: :receiver, cycle: 1, fault: :duplicated },
+    Finding {
+      side: :sender,
+      cycle: 1,
+      fault: :dropped,
+      cause: :corrupted,
+      payload: "5",
+      other_cycle: 1,
+      other_payload: "x5",
+      diff: "x0",
+    },
+    Finding {
+      side: :receiver,
+      cycle: 1,
+      fault: :duplicated,
+      cause: :corrupted,
+      payload: "x5",
+      other_cycle: 1,
+      other_payload: "5",
+      diff: "x0",
+    },
   ]
 }
 
@@ -130,8 +149,24 @@ test "where payloads repeat, the fewest faults are reported" {
   report = audit_of("1,1,c 1,1,c 1,1,c 1,1,b 1,1,c", "1,1,c 1,1,c 1,1,b 1,1,c 1,1,c")
   expect report.counts() == (4, 1, 1)
   expect report.summary.first_findings == [
-    Finding { side: :sender, cycle: 3, fault: :dropped },
-    Finding { side: :receiver, cycle: 2, fault: :duplicated },
+    Finding {
+      side: :sender,
+      cycle: 3,
+      fault: :dropped,
+      cause: :reordered,
+      payload: "b",
+      other_cycle: 2,
+      other_payload: "b",
+    },
+    Finding {
+      side: :receiver,
+      cycle: 2,
+      fault: :duplicated,
+      cause: :reordered,
+      payload: "b",
+      other_cycle: 3,
+      other_payload: "b",
+    },
   ]
 }
 
@@ -188,4 +223,32 @@ test "a stuck bit in payloads that count upward looks like losses and repeats" {
   summary = audit_of_beats("0 1 2 3 4 5", "1 1 3 3 5 5").summary
   expect summary.causes == CauseCounts { ..no_causes, lost: 3, repeated: 3 }
   expect summary.bad_bits == some([])
+}
+
+test "a beat's other is an index, and its finding's is a cycle" {
+  report = audit_of_beats("1,0,5 0,0,7 a b c", "a f c 9")
+  expect report.beats.sent[1] is :dropped(sent) and sent.other == 1
+  expect report.beats.received[1] is :duplicated(received) and received.other == 1
+  expect report.summary.first_findings.map(it => it.other_cycle) == [0, none, 1, 3, none]
+}
+
+test "a first finding cuts what's over 32 digits, and the report has it in full" {
+  (zeros, cut) = ("0".repeat(39), "…" + "0".repeat(32))
+  report = audit_of_beats("1{zeros}", "8{zeros}")
+  expect report.summary.first_findings.map(
+    it => [it.payload, it.other_payload, it.diff].all(field => field == cut)
+  ) == [true, true]
+  expect report.beats.sent[0] is :dropped(sent)
+    and sent.payload == "1{zeros}"
+    and sent.diff == "9{zeros}"
+  expect report.beats.received[0] is :duplicated(received)
+    and received.payload == "8{zeros}"
+    and received.diff == "9{zeros}"
+}
+
+test "32 digits aren't cut, and a diff is of the whole payloads" {
+  digits = "123456789abcdef0".repeat(2)
+  change = audit_of("1,0,{digits} 1,0,f{digits}", "").summary.first_findings[0]
+  expect change.other_payload == digits and change.payload == "…{digits}"
+  expect change.diff == "…" + "0".repeat(32)
 }

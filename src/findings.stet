@@ -1,0 +1,125 @@
+// A report's findings, which are its flags and its unmatched beats.
+part of reports
+
+// Where a finding is. `index` is that of its flag or its beat, in their own list. A report may have
+// a million findings, so they're put in order like this, and only then given their payloads.
+data Place { cycle: Size, fault: Fault, index: Size }
+
+// Whether a side with these flags has this finding.
+spec fn is_found(side: Side, cycle: Int, fault: Fault, beats: Matching, flags: Flags) -> Bool {
+  match fault {
+    :payload_changed => any flag in flags.payload_changes { flag.cycle == cycle }
+    :valid_withdrawn => any flag in flags.withdrawals { flag.cycle == cycle }
+    :dropped => side is :sender
+      and any fate in beats.sent { fate is :dropped(beat) and beat.cycle == cycle }
+    :duplicated => side is :receiver
+      and any fate in beats.received { fate is :duplicated(beat) and beat.cycle == cycle }
+  }
+}
+
+// Whether a side has this finding, at this very index.
+spec fn Place.is_real(self, side: Side, beats: Matching, flags: Flags) -> Bool {
+  match @fault {
+    :payload_changed =>
+      @index < flags.payload_changes.size and flags.payload_changes[@index].cycle == @cycle
+    :valid_withdrawn =>
+      @index < flags.withdrawals.size and flags.withdrawals[@index].cycle == @cycle
+    :dropped => side is :sender
+      and @index < beats.sent.size
+      and beats.sent[@index] is :dropped(beat)
+      and beat.cycle == @cycle
+    :duplicated => side is :receiver
+      and @index < beats.received.size
+      and beats.received[@index] is :duplicated(beat)
+      and beat.cycle == @cycle
+  }
+}
+
+// Whether `places` has each of a side's findings once, and nothing else. They're in order of cycle,
+// and within a cycle a payload change comes first.
+spec fn lists_findings(places: [Place], side: Side, beats: Matching, flags: Flags) -> Bool {
+  (every it in places { it.is_real(side, beats, flags) })
+    and (every it: Place {
+      if it.is_real(side, beats, flags) { places.has(it) }
+    })
+    and (every later in 0..places.size {
+      every earlier in 0..later {
+        (a, b) = (places[earlier], places[later])
+        a.cycle < b.cycle
+          or (a.cycle == b.cycle and a.fault != b.fault and b.fault is not :payload_changed)
+      }
+    })
+}
+
+spec fn Flags.is_in_cycle_order(self) -> Bool {
+  (every j in 0..@payload_changes.size {
+    every i in 0..j { @payload_changes[i].cycle < @payload_changes[j].cycle }
+  })
+    and (every j in 0..@withdrawals.size {
+      every i in 0..j { @withdrawals[i].cycle < @withdrawals[j].cycle }
+    })
+}
+
+fn places_of_findings(side: Side, beats: Matching, flags: Flags) -> List<Place> {
+  proved require beats.is_in_cycle_order() and flags.is_in_cycle_order()
+  claim lists_findings(result, side, beats, flags)
+
+  var places = List<Place>()
+  for index, flag in flags.payload_changes {
+    places.push(Place { cycle: flag.cycle, fault: :payload_changed, index })
+  }
+
+  for index, flag in flags.withdrawals {
+    places.push(Place { cycle: flag.cycle, fault: :valid_withdrawn, index })
+  }
+
+  match side {
+    :sender => for index, fate in beats.sent {
+      if fate is :dropped(beat) {
+        places.push(Place { cycle: beat.cycle, fault: :dropped, index })
+      }
+    }
+    :receiver => for index, fate in beats.received {
+      if fate is :duplicated(beat) {
+        places.push(Place { cycle: beat.cycle, fault: :duplicated, index })
+      }
+    }
+  }
+
+  places.sort_by_int(place => place.cycle)  // It's stable, so payload changes stay first.
+  places
+}
+
+fn finding_at(place: Place, side: Side, beats: Matching, flags: Flags) -> Finding {
+  claim result.side == side and result.cycle == place.cycle and result.fault == place.fault
+
+  bare = Finding { side, cycle: place.cycle, fault: place.fault }
+  match place.fault {
+    :payload_changed => {
+      PayloadChange { cycle, before, after } = flags.payload_changes[place.index]
+      diff = diffs.between(before, after)
+      Finding { ..bare, payload: after, other_cycle: cycle - 1, other_payload: before, diff }
+    }
+    :valid_withdrawn => Finding { ..bare, payload: flags.withdrawals[place.index].payload }
+    :dropped => {
+      :dropped(beat) = beats.sent[place.index] else panic("a drop's place is a dropped beat's")
+      with_beat(
+        bare,
+        beat,
+        other => (beats.received[other].cycle(), beats.received[other].payload()),
+      )
+    }
+    :duplicated => {
+      :duplicated(beat) =
+        beats.received[place.index] else panic("a duplicate's place is a duplicated beat's")
+      with_beat(bare, beat, other => (beats.sent[other].cycle(), beats.sent[other].payload()))
+    }
+  }
+}
+
+// `other_at` returns the cycle and the payload of a beat on the other side.
+fn with_beat(bare: Finding, beat: Unmatched, other_at: fn(Size) -> (Size, Text)) -> Finding {
+  alone = Finding { ..bare, cause: beat.cause, payload: beat.payload }
+  (other_cycle, other_payload) = other_at(beat.other else return alone)
+  Finding { ..alone, other_cycle, other_payload, diff: beat.diff }
+}
