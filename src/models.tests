@@ -137,3 +137,39 @@ pub fn bad_bits(pairs: [(Text, Text)]) -> List<(Int, Int, Int, Int)> {
   bits.truncate(8)
   bits
 }
+
+// A cycle's valid, ready and payload.
+pub type Signals = (Bool, Bool, Text)
+
+fn accepted_cycles(trace: [Signals]) -> List<Int> {
+  List.filled_by(trace.size, at => at).filter(at => trace[at].0 and trace[at].1)
+}
+
+// The findings file's lines for one side, found by going through its trace a cycle at a time.
+pub fn file_lines(
+  side: Str,
+  trace: [Signals],
+  beats: [ModelBeat],
+  other_trace: [Signals],
+) -> List<Text> {
+  var lines = List<Text>()
+  for cycle, (valid, _, payload) in trace {
+    if cycle > 0 and trace[cycle - 1] is (true, false, offered) {
+      if payload != offered {
+        marks = diff(offered, payload)
+        lines.push("{side},{cycle},payload_changed,,{payload},{cycle - 1},{offered},{marks}")
+      }
+
+      if not valid { lines.push("{side},{cycle},valid_withdrawn,,{offered},,,") }
+    }
+
+    beat = beats[accepted_cycles(trace).find(cycle) else continue]
+    if beat.is_matched { continue }
+    fault = if side == "sender" { "dropped" } else { "duplicated" }
+    other_cycle = beat.other.map(index => accepted_cycles(other_trace)[index])
+    other: Text = if other_cycle is some(at) { "{at},{other_trace[at].2}" } else { "," }
+    lines.push("{side},{cycle},{fault},{beat.cause},{payload},{other},{beat.diff else ""}")
+  }
+
+  lines
+}

@@ -9,7 +9,7 @@ import ./matching { Cause, Matching, Unmatched }
 import ./textbook
 import ./traces { Cycle }
 
-part findings, first_findings
+part findings, findings_file, first_findings
 
 pub data Report is Json {
   summary: Summary,

@@ -1,4 +1,5 @@
 import random
+import ./models { ModelBeat }
 
 // Audits two traces whose cycles are separated by spaces.
 fn audit_of(sender: Str, receiver: Str) -> Report {
@@ -251,4 +252,86 @@ test "32 digits aren't cut, and a diff is of the whole payloads" {
   change = audit_of("1,0,{digits} 1,0,f{digits}", "").summary.first_findings[0]
   expect change.other_payload == digits and change.payload == "…{digits}"
   expect change.diff == "…" + "0".repeat(32)
+}
+
+const header = "side,cycle,fault,cause,payload,other_cycle,other_payload,diff"
+
+fn file_of(lines: [Text]) -> Text { "{header}\n" + lines.map(line => "{line}\n").join("") }
+
+test "the file has a line for each flag and each unmatched beat" {
+  expect audit_of_beats("1,0,5 0,0,7 a b c", "a f c 9").findings_csv() == file_of([
+    "sender,1,payload_changed,,7,0,5,2",
+    "sender,1,valid_withdrawn,,5,,,",
+    "sender,3,dropped,corrupted,b,1,f,4",
+    "receiver,1,duplicated,corrupted,f,3,b,4",
+    "receiver,3,duplicated,unexpected,9,,,",
+  ])
+}
+
+test "a clean audit's file is the header alone" {
+  expect audit_of_beats("1,0,a a b", "a b").findings_csv() == file_of([])
+}
+
+test "the file has wide payloads and diffs in full" {
+  zeros = "0".repeat(39)
+  expect audit_of_beats("1{zeros}", "8{zeros}").findings_csv() == file_of([
+    "sender,0,dropped,corrupted,1{zeros},0,8{zeros},9{zeros}",
+    "receiver,0,duplicated,corrupted,8{zeros},0,1{zeros},9{zeros}",
+  ])
+}
+
+fn random_trace(edit rng: random.Rng) -> List<models.Signals> {
+  payloads: List<Text> = ["0", "1", "6", "a", "1x", "z", "f0", "100"]
+  List.filled_by(
+    rng.below(60),
+    _ => (rng.below(5) > 0, rng.below(4) > 0, copy payloads[rng.below(8)]),
+  )
+}
+
+// A summary's first findings as they're sent, in the form of the file's lines.
+fn lines_in(summary: Summary) -> List<Text> {
+  written = json.parse(json.encode(summary))
+  written.at("first_findings").items().map(finding => {
+    fields: List<Text> = header.split(',').map(name => {
+      field = finding.at(name)
+      if field.as_int() is some(number) { "{number}" } else { field.as_text() else "" }
+    })
+
+    fields.join(",")
+  })
+}
+
+// The model is only told which beats were matched.
+test "the file, the first findings and the counts of causes agree with the model" (seed: u32) {
+  var rng = random.new(u64(seed))
+  (sender, receiver) = (random_trace(edit rng), random_trace(edit rng))
+  cycles = [sender, receiver].map(trace => trace.map(((valid, ready, payload)) => Cycle {
+    valid,
+    ready,
+    payload,
+  }))
+
+  report = audit(cycles[0], cycles[1])
+
+  var sent =
+    report.beats.sent.map(it => ModelBeat { payload: it.payload(), is_matched: it is :matched(_) })
+  var received = report.beats.received.map(it => ModelBeat {
+    payload: it.payload(),
+    is_matched: it is :matched(_),
+  })
+
+  models.give_causes(edit sent, edit received)
+  at_sender = models.file_lines("sender", sender, sent, receiver)
+  at_receiver = models.file_lines("receiver", receiver, received, sender)
+
+  expect report.findings_csv() == file_of(at_sender + at_receiver)
+  expect lines_in(report.summary) == at_sender.first_items(10) + at_receiver.first_items(10)
+  expect report.summary.causes == CauseCounts {
+    reordered: received.count(it => it.cause == "reordered"),
+    repeated: received.count(it => it.cause == "repeated"),
+    corrupted: received.count(it => it.cause == "corrupted"),
+    lost: sent.count(it => it.cause == "lost"),
+    trailing: sent.count(it => it.cause == "trailing"),
+    unexpected: received.count(it => it.cause == "unexpected"),
+  }
 }
