@@ -22,7 +22,7 @@ const max_upload_bytes = 2 * max_trace_bytes + 65_536
 // that's all line feeds, which the store's journal has to escape. This allows ten times that.
 const max_upload_cpu = 10s
 
-// How much an engineer's traces and reports may take before their uploads are refused.
+// How much an engineer's files may take before their uploads are refused.
 pub data Quota { bytes: Int }
 
 pub fn add_routes(edit router: http.Router<Text>) {
@@ -34,6 +34,7 @@ pub fn add_routes(edit router: http.Router<Text>) {
   router.stream("GET /audits/:id/sender", send_sender_trace)
   router.stream("GET /audits/:id/receiver", send_receiver_trace)
   router.stream("GET /audits/:id/report", send_report)
+  router.stream("GET /audits/:id/findings", send_findings)
   router.write("DELETE /audits/:id", delete)
   router.stream("GET /events", watch)
 }
@@ -53,7 +54,7 @@ pub type StatusName = queued | done | failed
 fn view(id: Str, audit: Audit) -> AuditView {
   (status, summary): (StatusName, Summary?) = match audit.status {
     :queued => (:queued, none)
-    :done(summary, _) => (:done, summary)
+    :done(summary, _) | :done_with_findings(summary, _, _) => (:done, summary)
     :failed => (:failed, none)
   }
 
@@ -139,10 +140,26 @@ fn send_receiver_trace(caller: SignedIn<Text>, edit out: http.Stream, request: R
 }
 
 fn send_report(caller: SignedIn<Text>, edit out: http.Stream, request: Request, id: Str) {
-  :done(_, file) = find(caller, request, id).status
-    else fail error.conflict("only an audit that's done has a report", code: "no_report")
+  file = match find(caller, request, id).status {
+    :done(_, report) | :done_with_findings(_, report, _) => report
+    :queued | :failed =>
+      fail error.conflict("only an audit that's done has a report", code: "no_report")
+  }
+
   folder = database.upload_folder()
   attachments.send(request, folder, file, "application/json", "report.json", edit out)
+}
+
+fn send_findings(caller: SignedIn<Text>, edit out: http.Stream, request: Request, id: Str) {
+  file = match find(caller, request, id).status {
+    :done_with_findings(_, _, findings) => findings
+    :done(_, _) =>
+      fail error.conflict("this audit is too old to have a findings file", code: "no_report")
+    :queued | :failed =>
+      fail error.conflict("only an audit that's done has a findings file", code: "no_report")
+  }
+
+  attachments.send(request, database.upload_folder(), file, "text/csv", "findings.csv", edit out)
 }
 
 // An audit's files go with its row.

@@ -20,6 +20,13 @@ fn with_room_for_one_pair(scenario: fn()) {
 // A lossy pair's report has this text, and no trace or row does.
 const report_text = `"status":"dropped"`
 
+// And its findings file has this line.
+const findings_text = "sender,1,dropped,trailing,b,,,\n"
+
+fn count_reports_and_findings() -> Int {
+  count_files_containing(report_text) + count_files_containing(findings_text)
+}
+
 // Uploads a pair in which one of two beats is dropped.
 fn upload_lossy(client: TestClient, name: Str) -> scenarios.Reply {
   upload(client, name, "1,1,a\n1,1,b\n", "1,1,a\n")
@@ -63,6 +70,7 @@ test "whatever fails, an upload that was accepted gets its report" with scenario
       if reply.end is not :status(202) { continue }
       expect gets_done(engineers[at], path_of(reply))
       expect engineers[at].get("{path_of(reply)}/report").int_at("summary.dropped") == 1
+      expect engineers[at].get("{path_of(reply)}/findings").body.ends_with(findings_text)
     }
 
     // A client that got no reply can't tell if its upload was saved, so it tries again.
@@ -128,7 +136,10 @@ test "an audit waits out a full disk, and has no report meanwhile" with scenario
     set_disk_fault(:full)
     wait(1m)
     expect ann.get(path).text_at("status") == "queued"
-    expect ann.get("{path}/report").status() == 409
+    for file in ["report", "findings"] {
+      refusal = ann.get("{path}/{file}")
+      expect refusal.status() == 409 and refusal.text_at("error") == "no_report"
+    }
 
     set_disk_fault(:ok)
     expect gets_done(ann, path)
@@ -142,8 +153,10 @@ test "an audit that's deleted while it runs doesn't come back, and leaves no rep
     set_disk_fault(:slow(1s))
     path = path_of(upload_lossy(ann, "smoke"))
 
-    // The worker has written the report, and is waiting for the disk before it saves the status.
-    expect becomes_true(1s, () => count_files_containing(report_text) == 1)
+    // The worker has written the report, and perhaps the findings, and is waiting for the disk
+    // before it saves the status.
+    written = each(1, 2)
+    expect becomes_true(10s, () => count_reports_and_findings() == written)
     expect ann.get(path).text_at("status") == "queued"
     expect ann.delete(path).status() == 204
     crashes = each(false, true)
@@ -154,7 +167,7 @@ test "an audit that's deleted while it runs doesn't come back, and leaves no rep
     wait(1m)
     expect ann.get(path).status() == 404
     expect ann.get("/audits").int_at("audits.size") == 0
-    expect count_files_containing(report_text) == 0
+    expect count_reports_and_findings() == 0
     expect upload_lossy(ann, "again").status() == 202
   })
 }
@@ -171,7 +184,7 @@ test "an engineer who leaves while an audit runs leaves no report, and no work" 
     wait(1m)
     since = checkpoint()
     wait(1m)
-    expect count_files_containing(report_text) == 0
+    expect count_reports_and_findings() == 0
     expect not since.was_logged("will be tried again")
   })
 }
@@ -232,6 +245,6 @@ test "short of a torn power loss, a deleted audit's report is erased by the next
     // A worker that's stopped as it saves, as when memory runs out, leaves its file until then.
     kill()
     start([])
-    expect becomes_true(1m, () => count_files_containing(report_text) == 0)
+    expect becomes_true(1m, () => count_reports_and_findings() == 0)
   })
 }

@@ -58,6 +58,48 @@ test "an unknown digit in an uploaded trace reaches its report" with scenarios {
   })
 }
 
+test "an audit's findings are a download for its owner alone" with scenarios {
+  with_server(() => {
+    (ann, bo) = (sign_up("ann"), sign_up("bo"))
+    sender = "1,0,5\n0,0,7\n1,1,a\n1,1,b\n1,1,c\n"
+    path = path_of(upload(ann, "", sender, "1,1,a\n1,1,f\n1,1,c\n1,1,9\n"))
+    expect gets_done(ann, path)
+
+    file = ann.get("{path}/findings")
+    expect file.body == """
+      side,cycle,fault,cause,payload,other_cycle,other_payload,diff
+      sender,1,payload_changed,,7,0,5,2
+      sender,1,valid_withdrawn,,5,,,
+      sender,3,dropped,corrupted,b,1,f,4
+      receiver,1,duplicated,corrupted,f,3,b,4
+      receiver,3,duplicated,unexpected,9,,,
+
+      """
+    expect file.header("content-type").starts_with("text/csv")
+    expect file.header("content-disposition").contains("findings.csv")
+    expect bo.get("{path}/findings").status() == 404
+    expect anonymous().get("{path}/findings").status() == 401
+
+    expect ann.delete(path).status() == 204
+    expect ann.get("{path}/findings").status() == 404
+  })
+}
+
+test "a findings file counts toward the quota, to the byte" with scenarios {
+  with_server(() => {
+    ann = sign_up("ann")
+    path = path_of(upload(ann, "first", one_beat, ""))
+    expect gets_done(ann, path)
+    used = ["sender", "report", "findings"].sum(file => ann.get("{path}/{file}").body.size)
+
+    room = each(one_beat.size - 1, one_beat.size)
+    kill()
+    start(["QUOTA_BYTES={used + room}"])
+    expect upload(ann, "second", one_beat, "").status()
+      == if room < one_beat.size { 403 } else { 202 }
+  })
+}
+
 test "an upload that's sent again, even at the same time, makes one audit" with scenarios {
   with_server(() => {
     ann = sign_up("ann")

@@ -12,8 +12,13 @@ const max_audits_per_engineer = 10_000
 pub type AuditName = Text where it.size <= 200
 
 // An audit is `queued` until it ends, whether or not a worker has begun it. `report` is a
-// reports.Report in JSON.
-pub type Status = queued | done(summary: Summary, report: File) | failed
+// reports.Report in JSON, and `findings` is CSV. Only an audit that finished before there were
+// causes is plain `done`.
+pub type Status =
+  | queued
+  | done(summary: Summary, report: File)
+  | failed
+  | done_with_findings(summary: Summary, report: File, findings: File)
 
 pub data Audit {
   name: AuditName,

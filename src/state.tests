@@ -68,9 +68,14 @@ test "the only edit to an audit is to finish it" {
   expect refusal_of_edit(failed, queued) == rule
   expect refusal_of_edit(queued, Audit { ..failed, sender: fake_file("1,1,a") }) == rule
 
-  done = Audit { ..queued, status: :done(reports.audit([], []).summary, fake_file()) }
+  summary = reports.audit([], []).summary
+  done = Audit { ..queued, status: :done_with_findings(summary, fake_file(), fake_file()) }
   expect refusal_of_edit(queued, done) is none
   expect refusal_of_edit(done, failed) == rule
+
+  done_earlier = Audit { ..queued, status: :done(summary, fake_file()) }
+  expect refusal_of_edit(done_earlier, failed) == rule
+  expect refusal_of_edit(done_earlier, done) == rule
 }
 
 fn refusal_of_edit(was: Audit, now: Audit) -> Text? {

@@ -9,7 +9,6 @@ import error
 import json
 import runtime
 import sha256
-import streams
 import tasks
 import server/attachments { File }
 import server/http
@@ -95,28 +94,39 @@ fn run_audit(operator: Operator, key: AuditKey) {
   written = cores.compute(() => Frozen.of(write_report(pair)))
     else fail error.unavailable("it was canceled")
 
-  var sent: Size = 0
-  attachments.create(
+  attachments.create_many(
     rules.no_caller(),
     key.0,
     database.upload_folder(),
-    written.json.size,
-    () => streams.next_from(written.json, edit sent),
+    [written.json.bytes, written.csv.bytes],
     database,
-    (state, tx, file) => {
-      save_status(edit state, edit tx, operator, key, audit => written.status_of(audit, file))
+    (state, tx, files) => {
+      save_status(
+        edit state,
+        edit tx,
+        operator,
+        key,
+        audit => written.status_of(audit, files[0], files[1]),
+      )
     },
   )
 }
 
 // The hashes are those of the bytes that were audited.
-data WrittenReport { summary: Summary, json: Text, sender_sha256: Text, receiver_sha256: Text }
+data WrittenReport {
+  summary: Summary,
+  json: Text,
+  csv: Text,
+  sender_sha256: Text,
+  receiver_sha256: Text,
+}
 
 fn write_report(pair: TracePair) -> WrittenReport {
   report = reports.audit(parse_stored(pair.sender), parse_stored(pair.receiver))
   WrittenReport {
     summary: report.summary,
     json: json.encode(report),
+    csv: report.findings_csv(),
     sender_sha256: codec.hex(sha256.sha256(pair.sender)),
     receiver_sha256: codec.hex(sha256.sha256(pair.receiver)),
   }
@@ -124,12 +134,12 @@ fn write_report(pair: TracePair) -> WrittenReport {
 
 // A worker audits a copy of the traces. If that isn't what was uploaded, its report would blame the
 // engineer's link for our fault.
-fn WrittenReport.status_of(self, audit: Audit, file: File) -> Status {
+fn WrittenReport.status_of(self, audit: Audit, report: File, findings: File) -> Status {
   if @sender_sha256 != audit.sender.sha256 or @receiver_sha256 != audit.receiver.sha256 {
     return :failed
   }
 
-  :done(summary: @summary, report: file)
+  :done_with_findings(summary: @summary, report, findings)
 }
 
 fn parse_stored(contents: [u8]) -> List<Cycle> {
