@@ -7,7 +7,9 @@ import server/http { IfSignedIn, Request, Response, SignedIn }
 import server/page
 import server/verbs { Verbs }
 import ./audits { AuditView, Wanted }
-import ./reports { Fault, Summary }
+import ./bad_bits { BadBit }
+import ./causes { CauseCounts }
+import ./reports { Fault, Finding, Summary }
 
 const style: Html = embed "dashboard_style.html"
 const script: Str = embed "dashboard.js"
@@ -108,19 +110,103 @@ fn results(id: Str, summary: Summary) -> Html {
     "<b class='bad'>Faults found.</b>"
   }
 
+  var diagnosis = List<Html>(), downloads = List<Html>()
+  downloads.push(
+    "<p><a href='/audits/{id}/report'>Full report, with every beat and finding</a></p>"
+  )
+
+  // An audit that finished before there were causes has no file either.
+  if summary.causes is some(counts) {
+    diagnosis.push(listing("Causes", causes_in_words(counts)))
+    downloads.push("<p><a href='/audits/{id}/findings'>Every finding, as CSV</a></p>")
+  }
+
+  if summary.bad_bits is some(bits) {
+    diagnosis.push(listing("Bad bits", bits.map(bit => bit_in_words(bit))))
+  }
+
   var findings = List<Html>()
   for finding in summary.first_findings {
-    findings.push("<li>{finding.side.name} cycle {finding.cycle}: {wording(finding.fault)}</li>")
+    findings.push("<li>{finding.side.name} cycle {finding.cycle}: {what_happened(finding)}</li>")
   }
 
   """
     <p>{verdict} Sent {summary.sent}, received {summary.received}, matched {summary.matched},
     dropped {summary.dropped}, duplicated {summary.duplicated}.
     Payload changes: {summary.payload_changes}. Withdrawals: {summary.withdrawals}.</p>
+    {diagnosis}
     <ul>{findings}</ul>
-    <p><a href="/audits/{id}/report">Full report, with every beat and finding</a></p>
+    {downloads}
     """
 }
+
+fn listing(title: Str, items: [Text]) -> Html {
+  if items.is_empty() { "" } else { "<p>{title}: {items.join(", ")}.</p>" }
+}
+
+// Such as "rose 2". Counts of zero are left out.
+fn counted(counts: [(Str, Int)]) -> List<Text> {
+  counts.filter_map(((name, count)) => if count > 0 { "{name} {count}" } else { none })
+}
+
+fn causes_in_words(counts: CauseCounts) -> List<Text> {
+  CauseCounts { reordered, repeated, corrupted, lost, trailing, unexpected } = counts
+  var words = counted([
+    ("reordered", reordered),
+    ("repeated", repeated),
+    ("corrupted", corrupted),
+    ("lost", lost),
+    ("unexpected", unexpected),
+  ])
+
+  if trailing == 1 { words.push("trailing 1 (it may still have been on its way)") }
+  if trailing > 1 {
+    words.push("trailing {trailing} (they may still have been on their way)")
+  }
+
+  words
+}
+
+fn bit_in_words(it: BadBit) -> Text {
+  ways = counted([("rose", it.rose), ("fell", it.fell), ("unknown", it.unknown)])
+  "bit {it.bit} ({ways.join(", ")})"
+}
+
+fn what_happened(finding: Finding) -> Html {
+  payload = code(finding.payload else return "{wording(finding.fault)}")
+  cause = finding.cause else return flag_in_words(finding, payload)
+  match cause {
+    :reordered | :corrupted => pair_in_words(finding, payload)
+    :repeated => "{payload} is a repeat of a beat that arrived shortly before"
+    :lost => "{payload} was lost"
+    :trailing =>
+      "{payload} hadn't arrived when the receiver's trace ended, and may still have been on its way"
+    :unexpected => "{payload} arrived unexpectedly, with no sent beat to account for it"
+  }
+}
+
+fn flag_in_words(finding: Finding, payload: Html) -> Html {
+  words = wording(finding.fault)
+  (some(cycle), some(before), some(diff)) = (
+    finding.other_cycle,
+    finding.other_payload,
+    finding.diff,
+  ) else return "{words}, with {payload} on offer"
+  "{words}, from {code(before)} at cycle {cycle} to {payload} (diff {code(diff)})"
+}
+
+fn pair_in_words(finding: Finding, payload: Html) -> Html {
+  (some(cycle), some(other)) =
+    (finding.other_cycle, finding.other_payload) else panic("a paired beat has an other")
+  match (finding.side, finding.diff) {
+    (:sender, none) => "{payload} arrived out of order, at receiver cycle {cycle}"
+    (:receiver, none) => "{payload} arrived out of order, and was sent at sender cycle {cycle}"
+    (:sender, some(diff)) => "{payload} was corrupted, and arrived as {code(other)} at receiver cycle {cycle} (diff {code(diff)})"
+    (:receiver, some(diff)) => "{payload} arrived corrupted, and was sent as {code(other)} at sender cycle {cycle} (diff {code(diff)})"
+  }
+}
+
+fn code(digits: Str) -> Html { "<code>{digits}</code>" }
 
 table wording(fault: Fault) -> Str {
   :payload_changed => "the payload changed during a stall"

@@ -4,6 +4,7 @@
   label { display: grid; }
   article { border-top: 1px solid #ccc; }
   h2 { font-size: 1.1rem; overflow-wrap: anywhere; }
+  code { overflow-wrap: anywhere; }
   .good { color: #176b2c; }
   .bad, #problem { color: #b3261e; }
 </style>

@@ -2,7 +2,7 @@
 // script.
 import codec
 import sha256
-import server/scenarios { anonymous, set_disk_fault }
+import server/scenarios { TestClient, anonymous, set_disk_fault }
 import ./clients { gets_done, path_of, sign_up, upload }
 import ./main
 
@@ -44,10 +44,23 @@ test "the list shows an audit as queued, and then says where data went wrong" wi
     list = ann.get("/audit-list").body
     expect list.contains("&lt;i&gt;run&lt;/i&gt;") and list.contains("Faults found.")
     expect list.contains("sender cycle 1: the payload changed during a stall")
-    expect list.contains("sender cycle 2: this beat was dropped")
+    expect list.contains("sender cycle 2: <code>c</code> hadn't arrived")
     expect list.contains("{path}/report")
   })
 }
+
+// The list on one line, without the tags around payloads.
+fn shown_list(client: TestClient) -> Text {
+  client.get("/audit-list").body
+    .words()
+    .list()
+    .join(" ")
+    .replace("<code>", "")
+    .replace("</code>", "")
+}
+
+const trailing_words =
+  "hadn't arrived when the receiver's trace ended, and may still have been on its way"
 
 // No two of the figures are equal, so one can't be shown in place of another.
 test "the list shows each of a summary's figures and findings" with scenarios {
@@ -57,23 +70,85 @@ test "the list shows each of a summary's figures and findings" with scenarios {
     receiver = "1,1,a\n".repeat(3) + "1,1,b\n1,1,c\n" + "1,0,e\n0,0,f\n".repeat(6)
     expect gets_done(ann, path_of(upload(ann, "smoke", sender, receiver)))
 
-    list = ann.get("/audit-list").body.words().list().join(" ")
+    list = shown_list(ann)
     expect list.contains("Sent 4, received 5, matched 3, dropped 1, duplicated 2.")
     expect list.contains("Payload changes: 7. Withdrawals: 6.")
 
     var findings: List<Text> = [
-      "sender cycle 1: the payload changed during a stall",
-      "sender cycle 4: this beat was dropped",
-      "receiver cycle 1: this beat is a duplicate",
-      "receiver cycle 2: this beat is a duplicate",
+      "sender cycle 1: the payload changed during a stall, from e at cycle 0 to a (diff 4)",
+      "sender cycle 4: d {trailing_words}",
+      "receiver cycle 1: a is a repeat of a beat that arrived shortly before",
+      "receiver cycle 2: a is a repeat of a beat that arrived shortly before",
     ]
 
     for cycle in [6, 8, 10, 12] {
-      findings.push("receiver cycle {cycle}: the payload changed during a stall")
-      findings.push("receiver cycle {cycle}: valid was withdrawn before the beat was accepted")
+      change = "from e at cycle {cycle - 1} to f (diff 1)"
+      findings.push("receiver cycle {cycle}: the payload changed during a stall, {change}")
+      findings.push(
+        "receiver cycle {cycle}: valid was withdrawn before the beat was accepted, with e on offer"
+      )
     }
 
     expect list.contains("<ul><li>{findings.join("</li><li>")}</li></ul>")
+  })
+}
+
+// Audits two traces that accept these payloads, and returns the list.
+fn list_after_auditing(sent: Str, received: Str) -> Text {
+  ann = sign_up("ann")
+  traces = [sent, received].map(side => side.words().map(payload => "1,1,{payload}").join("\n"))
+  path = path_of(upload(ann, "", traces[0], traces[1]))
+  expect gets_done(ann, path)
+  list = shown_list(ann)
+  expect list.contains("<a href='{path}/findings'>")
+  list
+}
+
+test "the list names the worst bit first, and says what a corrupted beat arrived as"
+    with scenarios {
+  with_server(() => {
+    list = list_after_auditing("a1 2 b3 104 c5 7f", "a1 12 b3 14 c5 7x")
+    unknown = "bit 0 (unknown 1), bit 1 (unknown 1), bit 2 (unknown 1), bit 3 (unknown 1)"
+    expect list.contains("<p>Causes: corrupted 3.</p>")
+    expect list.contains("<p>Bad bits: bit 4 (rose 2), {unknown}, bit 8 (fell 1).</p>")
+    expect list.contains(
+      "sender cycle 1: 2 was corrupted, and arrived as 12 at receiver cycle 1 (diff 10)"
+    )
+    expect not list.contains("may still have been")
+  })
+}
+
+test "the list says what happened to each kind of beat, and gives the other cycle" with scenarios {
+  with_server(() => {
+    list = list_after_auditing("d a 1 2 3 b 4 5 e", "1 2 a 3 f 4 9 5 5")
+    findings: List<Text> = [
+      "sender cycle 0: d was lost",
+      "sender cycle 1: a arrived out of order, at receiver cycle 2",
+      "sender cycle 5: b was corrupted, and arrived as f at receiver cycle 4 (diff 4)",
+      "sender cycle 8: e {trailing_words}",
+      "receiver cycle 2: a arrived out of order, and was sent at sender cycle 1",
+      "receiver cycle 4: f arrived corrupted, and was sent as b at sender cycle 5 (diff 4)",
+      "receiver cycle 6: 9 arrived unexpectedly, with no sent beat to account for it",
+      "receiver cycle 8: 5 is a repeat of a beat that arrived shortly before",
+    ]
+
+    expect list.contains("<ul><li>{findings.join("</li><li>")}</li></ul>")
+  })
+}
+
+test "trailing beats may still have been on their way, but the audit isn't clean" with scenarios {
+  with_server(() => {
+    list = list_after_auditing("a b c", "a")
+    expect list.contains("Faults found.") and not list.contains("Bad bits")
+    expect list.contains("Causes: trailing 2 (they may still have been on their way).")
+    expect list.contains("sender cycle 2: c {trailing_words}")
+  })
+}
+
+test "a clean audit has a link to its file, and no causes" with scenarios {
+  with_server(() => {
+    list = list_after_auditing("a b", "a b")
+    expect list.contains("Clean.") and not list.contains("Causes")
   })
 }
 

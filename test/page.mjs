@@ -120,7 +120,7 @@ await test("an engineer uploads a pair, sees its findings and deletes it", async
   const tab = await newTab(context).visit("/");
   await tab.press("Audit", { name: "smoke", ...lossy });
   await shows(tab, "smoke Faults found.");
-  await shows(tab, "sender cycle 1: this beat was dropped");
+  await shows(tab, "sender cycle 1: b hadn't arrived");
 
   await tab.press("Delete");
   await shows(tab, "No audits yet.");
