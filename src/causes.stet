@@ -3,7 +3,9 @@
 // A beat's gap is the number of matched beats before it on its side. Gaps say how far apart a sent
 // and a received beat are, since the two sides' cycles can't be compared.
 import ./diffs
-import ./matching { Cause, Matching, Received, Sent }
+import ./matching { Cause, Matching, Received, Sent, Unmatched, have_same_fates }
+
+part causes_rules
 
 // How many matched beats a reordered one may have passed.
 const max_reorder_gaps = 8
@@ -16,10 +18,14 @@ data Stray { index: Size, gap: Size }
 
 // Each step only looks at the beats that have no cause yet.
 pub fn explain(edit beats: Matching) {
+  proved require beats.has_no_causes()
+  claim have_same_fates(beats, old beats)
+  claim explains_every_beat(beats)
+
   drops = strays(beats.sent.map(fate => fate is :matched(_)))
   duplicates = strays(beats.received.map(fate => fate is :matched(_)))
   pair_reordered(edit beats, drops, duplicates)
-  mark_repeated(edit beats.received)
+  mark_repeated(edit beats)
   pair_off(edit beats, drops, duplicates, :corrupted, reach: 0)
   mark_the_rest(edit beats)
 }
@@ -35,9 +41,14 @@ fn strays(are_matched: [Bool]) -> List<Stray> {
 
 // Beats with different payloads can't take each other's places, so each payload is done by itself.
 fn pair_reordered(edit beats: Matching, drops: [Stray], duplicates: [Stray]) {
+  proved require is_consistent(beats)
+  claim is_consistent(beats) and have_same_fates(beats, old beats)
+
   sent = drops.group_by(it => copy beats.sent[it.index].payload())
   received = duplicates.group_by(it => copy beats.received[it.index].payload())
   for payload, its_drops in sent {
+    invariant is_consistent(beats) and have_same_fates(beats, old beats)
+
     its_duplicates = received.get(payload) else continue
     pair_off(edit beats, its_drops, its_duplicates, :reordered, reach: max_reorder_gaps)
   }
@@ -46,8 +57,15 @@ fn pair_reordered(edit beats: Matching, drops: [Stray], duplicates: [Stray]) {
 // Pairs each drop, in order, with the earliest duplicate whose gap is within `reach` of its own.
 // Gaps only grow, so a duplicate that's too early for one drop is too early for the rest.
 fn pair_off(edit beats: Matching, drops: [Stray], duplicates: [Stray], cause: Cause, reach: Size) {
+  proved require is_consistent(beats)
+  proved require cause is :corrupted
+    or (cause is :reordered and share_one_payload(beats, drops, duplicates))
+  claim is_consistent(beats) and have_same_fates(beats, old beats)
+
   var next_drop = 0, next_duplicate = 0
   while next_drop < drops.size and next_duplicate < duplicates.size {
+    invariant is_consistent(beats) and have_same_fates(beats, old beats)
+
     (drop, duplicate) = (drops[next_drop], duplicates[next_duplicate])
     if not sent_lacks_cause(beats.sent[drop.index]) or drop.gap + reach < duplicate.gap {
       next_drop += 1
@@ -67,6 +85,13 @@ fn sent_lacks_cause(fate: Sent) -> Bool { fate is :dropped(it) and it.cause is n
 fn received_lacks_cause(fate: Received) -> Bool { fate is :duplicated(it) and it.cause is none }
 
 fn pair(edit beats: Matching, s: Size, r: Size, cause: Cause) {
+  proved require s < beats.sent.size and sent_lacks_cause(beats.sent[s])
+  proved require r < beats.received.size and received_lacks_cause(beats.received[r])
+  proved require is_consistent(beats)
+  proved require cause is :corrupted
+    or (cause is :reordered and beats.sent[s].payload() == beats.received[r].payload())
+  claim is_consistent(beats) and have_same_fates(beats, old beats)
+
   diff = if cause is :corrupted {
     diffs.between(beats.sent[s].payload(), beats.received[r].payload())
   } else {
@@ -77,10 +102,15 @@ fn pair(edit beats: Matching, s: Size, r: Size, cause: Cause) {
   if edit beats.received[r] is :duplicated(it) { (it.cause, it.other, it.diff) = (cause, s, diff) }
 }
 
-fn mark_repeated(edit received: [Received]) {
-  for r in 0..received.size {
-    if received_lacks_cause(received[r]) and is_repeat(received, r) {
-      if edit received[r] is :duplicated(it) { it.cause = :repeated }
+fn mark_repeated(edit beats: Matching) {
+  proved require is_consistent(beats)
+  claim is_consistent(beats) and have_same_fates(beats, old beats)
+
+  for r in 0..beats.received.size {
+    invariant is_consistent(beats) and have_same_fates(beats, old beats)
+
+    if received_lacks_cause(beats.received[r]) and is_repeat(beats.received, r) {
+      if edit beats.received[r] is :duplicated(it) { it.cause = :repeated }
     }
   }
 }
@@ -90,6 +120,9 @@ fn is_repeat(received: [Received], r: Size) -> Bool {
 }
 
 fn mark_the_rest(edit beats: Matching) {
+  proved require is_consistent(beats)
+  claim explains_every_beat(beats) and have_same_fates(beats, old beats)
+
   last_match = beats.sent.find_last_where(fate => fate is :matched(_))
   for s, edit fate in beats.sent {
     if edit fate is :dropped(it) and it.cause is none {

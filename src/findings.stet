@@ -51,6 +51,29 @@ spec fn lists_findings(places: [Place], side: Side, beats: Matching, flags: Flag
     })
 }
 
+// Every flag and every unmatched beat has a place, and so is listed.
+proof fn none_is_missed(
+  places: [Place],
+  side: Side,
+  cycle: Size,
+  fault: Fault,
+  beats: Matching,
+  flags: Flags,
+) {
+  require lists_findings(places, side, beats, flags), is_found(side, cycle, fault, beats, flags)
+  claim any it in places { it.cycle == cycle and it.fault == fault }
+
+  index = match fault {
+    :payload_changed => flags.payload_changes.find_where(flag => flag.cycle == cycle)
+    :valid_withdrawn => flags.withdrawals.find_where(flag => flag.cycle == cycle)
+    :dropped => beats.sent.find_where(fate => fate is :dropped(beat) and beat.cycle == cycle)
+    :duplicated =>
+      beats.received.find_where(fate => fate is :duplicated(beat) and beat.cycle == cycle)
+  }
+
+  prove index is some(at) and Place { cycle, fault, index: at }.is_real(side, beats, flags)
+}
+
 spec fn Flags.is_in_cycle_order(self) -> Bool {
   (every j in 0..@payload_changes.size {
     every i in 0..j { @payload_changes[i].cycle < @payload_changes[j].cycle }
@@ -64,29 +87,104 @@ fn places_of_findings(side: Side, beats: Matching, flags: Flags) -> List<Place> 
   proved require beats.is_in_cycle_order() and flags.is_in_cycle_order()
   claim lists_findings(result, side, beats, flags)
 
-  var places = List<Place>()
-  for index, flag in flags.payload_changes {
-    places.push(Place { cycle: flag.cycle, fault: :payload_changed, index })
+  unmatched = match side {
+    :sender => drops(beats.sent)
+    :receiver => duplicates(beats.received)
   }
 
-  for index, flag in flags.withdrawals {
-    places.push(Place { cycle: flag.cycle, fault: :valid_withdrawn, index })
+  var places = flags.places() + unmatched
+  prove every it in places { it.is_real(side, beats, flags) }
+  prove every it: Place {
+    if it.is_real(side, beats, flags) { places.has(it) }
   }
 
-  match side {
-    :sender => for index, fate in beats.sent {
-      if fate is :dropped(beat) {
-        places.push(Place { cycle: beat.cycle, fault: :dropped, index })
-      }
-    }
-    :receiver => for index, fate in beats.received {
-      if fate is :duplicated(beat) {
-        places.push(Place { cycle: beat.cycle, fault: :duplicated, index })
-      }
+  prove every later in 0..places.size {
+    every earlier in 0..later {
+      (a, b) = (places[earlier], places[later])
+      if a.cycle == b.cycle { a.fault != b.fault and b.fault is not :payload_changed }
     }
   }
 
   places.sort_by_int(place => place.cycle)  // It's stable, so payload changes stay first.
+  places
+}
+
+fn Flags.places(self) -> List<Place> {
+  claim result.size == @payload_changes.size + @withdrawals.size
+  claim every index, flag in @payload_changes {
+    result[index] == Place { cycle: flag.cycle, fault: :payload_changed, index }
+  }
+
+  claim every index, flag in @withdrawals {
+    result[@payload_changes.size + index]
+      == Place { cycle: flag.cycle, fault: :valid_withdrawn, index }
+  }
+
+  List.filled_by(@payload_changes.size, index => Place {
+    cycle: @payload_changes[index].cycle,
+    fault: :payload_changed,
+    index,
+  })
+    + List.filled_by(@withdrawals.size, index => Place {
+      cycle: @withdrawals[index].cycle,
+      fault: :valid_withdrawn,
+      index,
+    })
+}
+
+fn drops(sent: [Sent]) -> List<Place> {
+  claim every it in result {
+    it.fault is :dropped
+      and it.index < sent.size
+      and sent[it.index] is :dropped(beat)
+      and beat.cycle == it.cycle
+  }
+
+  claim every index, fate in sent {
+    if fate is :dropped(beat) {
+      result.has(Place { cycle: beat.cycle, fault: :dropped, index })
+    }
+  }
+
+  claim every j in 0..result.size {
+    every i in 0..j { result[i].index < result[j].index }
+  }
+
+  var places = List<Place>()
+  for index, fate in sent {
+    if fate is :dropped(beat) {
+      places.push(Place { cycle: beat.cycle, fault: :dropped, index })
+    }
+  }
+
+  places
+}
+
+fn duplicates(received: [Received]) -> List<Place> {
+  claim every it in result {
+    it.fault is :duplicated
+      and it.index < received.size
+      and received[it.index] is :duplicated(beat)
+      and beat.cycle == it.cycle
+  }
+
+  claim every index, fate in received {
+    if fate is :duplicated(beat) {
+      result.has(Place { cycle: beat.cycle, fault: :duplicated, index })
+    }
+  }
+
+  claim every j in 0..result.size {
+    every i in 0..j { result[i].index < result[j].index }
+  }
+
+  var places = List<Place>()
+  for index, fate in received {
+    if fate is :duplicated(beat) {
+      places.push(Place { cycle: beat.cycle, fault: :duplicated, index })
+    }
+  }
+
   places
 }
 

@@ -70,6 +70,18 @@ fn first_ten(side: Side, beats: Matching, flags: Flags) -> List<Finding> {
   claim shows_first_ten(result, side, beats, flags)
 
   places = places_of_findings(side, beats, flags)
+  prove every cycle: Size {
+    every fault: Fault {
+      if is_found(side, cycle, fault, beats, flags) {
+        any it in places { it.cycle == cycle and it.fault == fault }
+      }
+    }
+  } by {
+    if is_found(side, cycle, fault, beats, flags) {
+      none_is_missed(places, side, cycle, fault, beats, flags)
+    }
+  }
+
   places.first_items(findings_per_side).map(place => {
     whole = finding_at(place, side, beats, flags)
     Finding {

@@ -148,10 +148,54 @@ pub spec fn payloads(beats: [Beat]) -> [Text] { beats.map(it => it.payload) }
 
 pub spec fn Matching.matched(self) -> Int { @sent.count(fate => fate is :matched(_)) }
 
+pub spec fn Unmatched.is_blank(self) -> Bool { @cause is none and @other is none and @diff is none }
+
+pub spec fn Matching.has_no_causes(self) -> Bool {
+  (every fate in @sent {
+    if fate is :dropped(it) { it.is_blank() }
+  })
+    and (every fate in @received {
+      if fate is :duplicated(it) { it.is_blank() }
+    })
+}
+
+// Whether two matchings differ in nothing but their causes, others and diffs.
+pub spec fn have_same_fates(now: Matching, was: Matching) -> Bool {
+  now.sent.size == was.sent.size
+    and now.received.size == was.received.size
+    and (every i in 0..now.sent.size {
+      match (now.sent[i], was.sent[i]) {
+        (:dropped(a), :dropped(b)) => a.cycle == b.cycle and a.payload == b.payload
+        (a, b) => a == b
+      }
+    })
+    and (every i in 0..now.received.size {
+      match (now.received[i], was.received[i]) {
+        (:duplicated(a), :duplicated(b)) => a.cycle == b.cycle and a.payload == b.payload
+        (a, b) => a == b
+      }
+    })
+}
+
+// Giving causes keeps all that's known of a matching.
+pub proof fn same_fates_keep_claims(now: Matching, was: Matching, sent: [Beat], received: [Beat]) {
+  require have_same_fates(now, was)
+  require was.accounts_for(sent, received) and was.is_one_to_one() and was.keeps_order()
+  require was.matches_earliest()
+  claim now.accounts_for(sent, received)
+  claim now.matched() == was.matched()
+  claim if was.is_in_cycle_order() { now.is_in_cycle_order() }
+  claim now.is_one_to_one()
+  claim now.keeps_order()
+  claim now.matches_earliest()
+  claim now.is_lossless() == was.is_lossless()
+}
+
 pub fn match_beats(sent: [Beat], received: [Beat]) -> Matching {
   claim result.accounts_for(sent, received)
   claim result.is_one_to_one() and result.keeps_order()
   claim result.matches_earliest()
+  claim result.has_no_causes()
 
   // A good link is never blamed, and a bad one never passes.
   claim result.is_lossless() == same_payloads(sent, received)
@@ -169,6 +213,7 @@ fn follow_guide(sent: [Beat], received: [Beat], guide: [Text]) -> Matching {
   claim result.accounts_for(sent, received)
   claim result.is_one_to_one() and result.keeps_order()
   claim result.matches_earliest()
+  claim result.has_no_causes()
   claim result.is_lossless() == same_payloads(sent, received)
   claim if is_common(guide, payloads(sent), payloads(received)) { result.matched() >= guide.size }
 

@@ -5,7 +5,7 @@ import ./bad_bits { BadBit }
 import ./causes { CauseCounts }
 import ./diffs
 import ./handshake { PayloadChange, Withdrawal }
-import ./matching { Cause, Matching, Unmatched }
+import ./matching { Cause, Matching, Received, Sent, Unmatched }
 import ./textbook
 import ./traces { Cycle }
 
@@ -68,6 +68,7 @@ pub fn audit(sender: [Cycle], receiver: [Cycle]) -> Report {
   claim result.beats.is_one_to_one() and result.beats.keeps_order()
   claim result.beats.matches_earliest()
   claim result.beats.is_lossless() == matching.same_payloads(sent, received)
+  claim causes.explains_every_beat(result.beats)
 
   claim summary.sent == sender.count(it => it.valid and it.ready)
   claim summary.received == receiver.count(it => it.valid and it.ready)
@@ -96,7 +97,10 @@ pub fn audit(sender: [Cycle], receiver: [Cycle]) -> Report {
 
   var beats =
     matching.match_beats(handshake.accepted_beats(sender), handshake.accepted_beats(receiver))
+  spec unexplained = beats
+  prove beats.is_in_cycle_order()
   causes.explain(edit beats)
+  proof matching.same_fates_keep_claims(beats, unexplained, sent, received)
   (sender_flags, receiver_flags) = (flags_in(sender), flags_in(receiver))
   Report {
     summary: summarize(beats, sender_flags, receiver_flags),
@@ -133,6 +137,8 @@ fn summarize(beats: Matching, sender: Flags, receiver: Flags) -> Summary {
     and sender.is_in_cycle_order()
     and receiver.is_in_cycle_order()
   claim shows_first_findings(result.first_findings, beats, sender, receiver)
+  claim result.matched == beats.matched()
+  claim result.received - result.duplicated == beats.received.count(fate => fate is :matched(_))
   claim (result.dropped == 0 and result.duplicated == 0) == beats.is_lossless()
 
   dropped = beats.sent.count(fate => fate is :dropped(_))
