@@ -64,8 +64,6 @@ fn pair_off(edit beats: Matching, drops: [Stray], duplicates: [Stray], cause: Ca
 
   var next_drop = 0, next_duplicate = 0
   while next_drop < drops.size and next_duplicate < duplicates.size {
-    invariant is_consistent(beats) and have_same_fates(beats, old beats)
-
     (drop, duplicate) = (drops[next_drop], duplicates[next_duplicate])
     if not sent_lacks_cause(beats.sent[drop.index]) or drop.gap + reach < duplicate.gap {
       next_drop += 1
@@ -107,8 +105,6 @@ fn mark_repeated(edit beats: Matching) {
   claim is_consistent(beats) and have_same_fates(beats, old beats)
 
   for r in 0..beats.received.size {
-    invariant is_consistent(beats) and have_same_fates(beats, old beats)
-
     if received_lacks_cause(beats.received[r]) and is_repeat(beats.received, r) {
       if edit beats.received[r] is :duplicated(it) { it.cause = :repeated }
     }

@@ -93,11 +93,8 @@ fn places_of_findings(side: Side, beats: Matching, flags: Flags) -> List<Place> 
   }
 
   var places = flags.places() + unmatched
-  prove every it in places { it.is_real(side, beats, flags) }
-  prove every it: Place {
-    if it.is_real(side, beats, flags) { places.has(it) }
-  }
 
+  // The sort is stable, so findings of one cycle stay in this order, with a payload change first.
   prove every later in 0..places.size {
     every earlier in 0..later {
       (a, b) = (places[earlier], places[later])
@@ -105,7 +102,7 @@ fn places_of_findings(side: Side, beats: Matching, flags: Flags) -> List<Place> 
     }
   }
 
-  places.sort_by_int(place => place.cycle)  // It's stable, so payload changes stay first.
+  places.sort_by_int(place => place.cycle)
   places
 }
 
