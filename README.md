@@ -2,9 +2,9 @@
 
 An HTTP service that audits traces of a valid/ready handshake. Upload a sender's trace and a
 receiver's, and it lists every accepted beat, every payload that changed during a stall, every valid
-that was withdrawn, and every beat that was dropped or duplicated between the two. Audits run in the
-background on four workers, where engineers take turns. The page at `/` updates itself as they
-finish.
+that was withdrawn, and every beat that was dropped or duplicated between the two, with what happened
+to it and which bits went wrong. Audits run in the background on four workers, where engineers take
+turns. The page at `/` updates itself as they finish.
 
 ## Running it
 
@@ -16,11 +16,15 @@ environment variables: `HOST`, `PORT`, `HOSTS` (the names that it answers to), `
 by default `data`, where it reserves up to 350 MB) and `QUOTA_BYTES` (each engineer's storage, by
 default 1 GiB).
 
-**A burst of uploads can take an engineer to about 12 times `QUOTA_BYTES`.** A report only counts
-once it's saved, and is never refused. One burst was measured at 10.3 times. The worst case is long
-traces with one-digit payloads that all match, which reached 12.0. So allow each engineer 12.2 times
-the quota, and 2 KB more for each audit (20 MB at most). The store also has a second copy of each
-queued pair, which counts toward no quota and may stay for a day.
+**A burst of uploads can take an engineer to about 25 times `QUOTA_BYTES`.** A report and its
+findings file only count once they're saved, and are never refused. The worst case is long traces
+with one-digit payloads that are all corrupted, and a burst of those was measured at 24.9 times. If
+they all match, it's about 12. So allow each engineer 25 times the quota, and 4 KB more for each
+audit (40 MB at most). The store also has a second copy of each queued pair, which counts toward no
+quota and may stay for a day.
+
+Data from a version that gave no causes opens as it is. That version can't open it again once this
+one has finished an audit, so take a backup if you may want to go back.
 
 Use the page, or:
 
@@ -30,8 +34,8 @@ Use the page, or:
     curl -b cookies 127.0.0.1:8080/audits -F name=smoke -F sender=@sender.csv -F receiver=@receiver.csv
     curl -b cookies 127.0.0.1:8080/audits
 
-That finds a payload change at the sender's cycle 1, a drop at its cycle 2, and a duplicate at the
-receiver's cycle 2.
+That finds a payload change at the sender's cycle 1, a drop at its cycle 2, which is `trailing`, and
+a duplicate at the receiver's cycle 2, which is `repeated`.
 
 ## Several tabs
 
@@ -51,8 +55,9 @@ A trace has a line for each cycle, `valid,ready,payload`, and cycles count from 
 are 0 or 1. The payload is hex of any width and in either case, and may have `x` or `z` for a digit.
 Blank lines, lines that start with `#` and a `valid,ready,payload` header are skipped. Lines end
 with LF or CR LF. A trace may have 250,000 cycles and 16 MiB. A pair that large takes up to about 10
-seconds and 400 MB to audit, so give the server 2 GB. With that much, some uploads may get 413, 500
-or 503 if eight or more such pairs are sent at once. It's safe to send them again.
+seconds to audit, and from about 300 MB if it's clean to 800 MB if every beat is corrupted. Four run
+at once, so give the server 4 GB. If it runs short of memory, as it may when many such pairs are
+sent at once, some uploads get 413, 500 or 503. It's safe to send them again.
 
 What `0x` means is settled for each trace by itself. A trace is *prefixed* if every cycle's payload,
 idle or not, either is a lone `0` or begins with `0x` and has more after it. There `0x5` is 5, and
@@ -67,6 +72,36 @@ unknown digit and a five, and is listed as `x5`. That rule has two limits:
 A finished audit is never redone, even if an earlier version read its traces differently, and the
 same upload gets that same audit. To audit a pair afresh, delete its audit or give it another name.
 
+## Causes and bad bits
+
+Every dropped or duplicated beat has a `cause`, which is the first of these that fits. NOTES.md has
+the exact steps.
+
+| Cause | What it means |
+|-|-|
+| `reordered` | It arrived, but ahead of or behind up to 8 matched beats |
+| `repeated` | A duplicated beat has the payload of one of the 8 received just before it |
+| `corrupted` | A dropped beat and a duplicated one are between the same matched beats |
+| `trailing` | No matched beat follows a dropped one, so it may still have been on its way. The audit still isn't clean |
+| `lost` | Any other dropped beat |
+| `unexpected` | Any other duplicated beat |
+
+A reordered or corrupted beat is one of a pair, a dropped beat and a duplicated one. A corrupted pair
+has a `diff`, which is the exclusive or of its payloads, with an `x` wherever they differ and either
+has an `x` or a `z`. The *bad bits* are the eight or fewer that were wrong in the most such pairs,
+with how often each `rose`, `fell` or was `unknown`. Bit 0 is the least significant.
+
+**Causes are only hints where payloads are narrow or count upward, or where faults are adjacent.**
+So are the bad bits that follow from them.
+- A narrow payload that's corrupted often equals another beat's, and is then matched with that, or
+  called reordered or repeated.
+- If `0 1 2 3 4 5` is sent with bit 0 stuck high, `1 1 3 3 5 5` arrives. That's called three lost and
+  three repeated beats, with no bad bits.
+- If one beat is lost and the next is corrupted, it's the lost one that's paired with what arrived,
+  so the diff names the wrong bits.
+
+An audit that finished before there were causes has none, and no bad bits or findings file.
+
 ## Routes
 
 | Route | What it does |
@@ -75,15 +110,27 @@ same upload gets that same audit. To audit a pair afresh, delete its audit or gi
 | `POST /logout`, `DELETE /me` | End the session, or delete the account and its audits |
 | `POST /audits` | Takes a multipart form with the files `sender` and `receiver`, and an optional `name`. Answers 202 with the audit, or 400 with the line that's bad |
 | `GET /audits?limit=&from=` | Your audits, newest first. Pass a page's `next` as `from` |
-| `GET /audits/:id` | Its `status` (`queued`, `done` or `failed`), and once it's done a `summary` with counts and each side's first ten findings |
+| `GET /audits/:id` | Its `status` (`queued`, `done` or `failed`), and once it's done a `summary` with counts, `causes`, `bad_bits` and each side's first ten findings |
 | `GET /audits/:id/report` | The whole report, or 409 unless it's done |
+| `GET /audits/:id/findings` | Every finding as CSV, or 409 unless it's done and has causes |
 | `GET /audits/:id/sender`, `…/receiver` | A trace, as it was uploaded |
 | `DELETE /audits/:id` | Deletes the audit and its files |
 | `GET /events` | Server-sent events: `changed` at once, and whenever one of your audits changes |
 
 A report has the `summary`, each side's `payload_changes` and `withdrawals` in `sender_flags` and
 `receiver_flags`, and every beat in `beats.sent` and `beats.received`. A beat has its `cycle`,
-`payload` and `status`, and if it's matched, its `partner`'s index in the other list.
+`payload` and `status`, and if it's matched, its `partner`'s index in the other list. Otherwise it has
+its `cause`, the index of the `other` beat if it's paired, and the `diff` if it's corrupted. The
+summary's `causes` count a pair once.
+
+The findings file has a line for each flag and each unmatched beat, under this header:
+
+    side,cycle,fault,cause,payload,other_cycle,other_payload,diff
+
+A paired beat's other is its counterpart, on the other side. A payload change has the new payload
+and a diff, and its other is the cycle before. A withdrawal has the payload that was withdrawn. Fields
+that don't apply are empty. The summary's `first_findings` have the same fields where they aren't
+empty, but a payload or a diff of over 32 digits is cut to `…` and its last 32.
 
 **Where payloads repeat, the counts are the lowest possible, but the cycles may not be the faulty
 ones.** With `c c c b c` sent and `c c b c c` received, `b` is reported as dropped and as
@@ -110,6 +157,18 @@ For any two traces, once they've been read:
   other matches left as they are.
 - Nothing is dropped or duplicated exactly when both sides accepted the same payloads in the same
   order. An audit is called clean exactly when that's so and both sides held every stalled beat.
+- Giving causes changes no beat's cycle, payload, status or match, and all of the above holds once
+  they've been given.
+- Every unmatched beat has exactly one cause, of a kind that its side can have. Reordered and
+  corrupted beats come in pairs that name each other and have the same cause, and no other beat
+  names one. A reordered pair has equal payloads, and a repeated beat has the payload of one of the
+  8 before it. No matched beat follows a trailing beat, and one does follow a lost beat. Which beats
+  get paired or called repeated is only tested.
+- Both beats of a corrupted pair have the same diff, and no other beat has one. It's right in every
+  digit, so it marks exactly what differs, and it has no leading zeros.
+- The list that the findings file is written from has each of a side's flags and unmatched beats
+  once, and nothing else, in order of cycle and with a payload change first within a cycle. Filling
+  in a finding's other fields, and writing its line, are only tested.
 - The summary's first findings are the sender's and then the receiver's, each in order of cycle.
   All are in the report, and none is repeated. A side shows them all, or its earliest ten.
 
@@ -135,8 +194,10 @@ Storing them and reading them back aren't proved.
 
 **Only tested:** storing traces, and splitting them into cycles and fields; writing reports, and the
 page's HTML; that an accepted upload is audited despite crashes and disk faults; turns between
-engineers; quotas, how large a report can be, and that a deleted audit gives all of its share back;
-events; and that no route shows one engineer another's data.
+engineers; quotas, how large a report and a findings file can be, and that a deleted audit gives all
+of its share back; events; and that no route shows one engineer another's data. The four steps that
+give causes, the counts of causes, the bad bits and the findings file are compared with slow, plain
+models on random traces. test/old_data.sh opens data that the version before causes wrote.
 
 The page's script, src/dashboard.js, is tested by test/page.sh, against the built server: its forms,
 that one doesn't cut off another, that the list updates itself despite slow or failed requests and a

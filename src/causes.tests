@@ -128,3 +128,9 @@ test "causes agree with the model, on a link that has every kind of fault" (seed
   models.give_causes(edit model_sent, edit model_received)
   expect as_model(explained(sent.join(" "), received.join(" "))) == (model_sent, model_received)
 }
+
+// README.md warns of this.
+test "a lost beat takes the blame for the corruption of the next" {
+  expect shown("1 a0 55 2", "1 54 2")
+    == ("1 corrupted with 1 by f4, 2 lost", "1 corrupted with 1 by f4")
+}

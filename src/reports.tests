@@ -69,7 +69,12 @@ test "a summary counts both sides' flags, and shows each side's first ten findin
 }
 
 // README.md tells the operator to allow for this. test/run.sh tries the longest trace.
-test "a pair and its report take at most 12.2 times the pair, and 2 KB" (
+fn fits_its_allowance(sender: Str, receiver: Str) -> Bool {
+  (report, pair_size) = (audit_of(sender, receiver), sender.size + receiver.size)
+  pair_size + json.encode(report).size + report.findings_csv().size <= pair_size * 25 + 4000
+}
+
+test "a pair, its report and its findings take at most 25 times the pair, and 4 KB" (
   sender: List<(Bool, Bool, Bool)>,
   receiver: List<(Bool, Bool, Bool)>,
 ) {
@@ -77,8 +82,19 @@ test "a pair and its report take at most 12.2 times the pair, and 2 KB" (
     rows.map(((valid, ready, bit)) => "{Int(valid)},{Int(ready)},{Int(bit)}").join(" ")
   })
 
-  pair_size = texts[0].size + texts[1].size
-  expect pair_size + json.encode(audit_of(texts[0], texts[1])).size <= pair_size * 122 / 10 + 2000
+  expect fits_its_allowance(texts[0], texts[1])
+}
+
+test "so do short pairs of one-digit payloads that are all corrupted, and flags with wide diffs" {
+  count = each(1, 9, 10, 11, 100)
+  texts = ["xz0123456", "789abcdef"].map(digits => {
+    List.filled_by(count, at => "1,1,{Char(digits[at % 9])}").join(" ")
+  })
+
+  expect fits_its_allowance(texts[0], texts[1])
+
+  stalls = "1,0,1 1,0,{"f".repeat(33)} ".repeat(count)
+  expect fits_its_allowance(stalls, stalls)
 }
 
 // The numbers of matched, dropped and duplicated beats.

@@ -50,16 +50,49 @@ wait_for_audit "$id"
 expect "$(as_ann "$URL/audits/$id")" '"matched":225000,"dropped":25000,"duplicated":25000'
 as_ann -f "$URL/audits/$id/report" >report.json
 test "$(tr '{' '\n' <report.json | grep -c '"status"')" = 500000
+expect "$(as_ann "$URL/audits/$id")" '"repeated":25000,"corrupted":0,"lost":25000'
+test "$(as_ann -f "$URL/audits/$id/findings" | wc -l)" -eq 50001
 as_ann -f "$URL/audits/$id/sender" | cmp - sender.csv
 expect "$(as_ann -N --max-time 2 "$URL/events" 2>/dev/null || true)" changed
 
-# This pair has the largest report for its size. README.md allows 12.2 times a pair for the two.
+# Every beat here is corrupted, which gives the largest report and findings for a pair's size.
+# README.md allows 25 times a pair for all of its files.
+awk 'BEGIN {
+  for (i = 0; i < 250000; i++) {
+    print "1,1," substr("xz0123456", i % 9 + 1, 1) >"narrow_sender.csv"
+    print "1,1," substr("789abcdef", i % 9 + 1, 1) >"narrow_receiver.csv"
+  }
+}'
+
+id=$(upload narrow_sender.csv narrow_receiver.csv | id_of)
+wait_for_audit "$id"
+expect "$(as_ann "$URL/audits/$id")" '"corrupted":250000'
+as_ann -f "$URL/audits/$id/report" >report.json
+as_ann -f "$URL/audits/$id/findings" >findings.csv
+test "$(wc -l <findings.csv)" -eq 500001
+pair_bytes=$(cat narrow_sender.csv narrow_receiver.csv | wc -c)
+test $((pair_bytes + $(cat report.json findings.csv | wc -c))) -le $((pair_bytes * 25))
+
+# Where they all match, a pair still takes only 12.2 times its size.
 yes 1,1,a | head -n 250000 >narrow.csv
 id=$(upload narrow.csv narrow.csv | id_of)
 wait_for_audit "$id"
 as_ann -f "$URL/audits/$id/report" >report.json
+as_ann -f "$URL/audits/$id/findings" >findings.csv
 pair_bytes=$((2 * $(wc -c <narrow.csv)))
-test $((pair_bytes + $(wc -c <report.json))) -le $((pair_bytes * 122 / 10))
+test $((pair_bytes + $(cat report.json findings.csv | wc -c))) -le $((pair_bytes * 122 / 10))
+
+# The widest payload arrives with all of its 67 million bits wrong, and its summary stays small.
+widest() { printf 1,1,; head -c 16777212 /dev/zero | tr '\0' "$1"; }
+widest a >wide_sender.csv
+widest 5 >wide_receiver.csv
+id=$(upload wide_sender.csv wide_receiver.csv | id_of)
+wait_for_audit "$id"
+audit=$(as_ann "$URL/audits/$id")
+expect "$audit" '"bad_bits":[{"bit":0,"rose":1,"fell":0,"unknown":0},{"bit":1,"rose":0,"fell":1,'
+test ${#audit} -lt 2000
+test "$(as_ann -f "$URL/audits/$id/findings" | tail -n 1 | cut -d , -f 8 | tr -cd f | wc -c)" \
+  -eq 16777212
 
 # One more cycle, or one byte over 16 MiB, is refused.
 { cat sender.csv; echo 0,0,0; } >too_long.csv
