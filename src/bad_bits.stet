@@ -1,5 +1,4 @@
 // Finds the bits that were wrong in the most corrupted beats.
-import arrays
 import ./diffs { digit_at }
 import ./matching { Received }
 
@@ -36,8 +35,9 @@ pub fn worst(received: [Received]) -> List<BadBit> {
 
 // Returns the four bits of one digit, lowest first.
 fn bits_at(corruptions: [Corruption], place: Size) -> [BadBit; 4] {
-  var bits =
-    arrays.map([0, 1, 2, 3], at => BadBit { bit: 4 * place + at, rose: 0, fell: 0, unknown: 0 })
+  var bits = [BadBit { bit: 4 * place, rose: 0, fell: 0, unknown: 0 }; 4]
+  for at, edit it in bits { it.bit += at }
+
   for it in corruptions {
     mark = digit_at(it.diff, place)
     if mark == 'x' {
