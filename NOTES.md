@@ -1,7 +1,10 @@
 # Notes
 
 ## Open questions about the spec
-None.
+- May `make_room` delete an audit that's still queued? The ticket says "oldest upload first", and all
+  of its cases have audits that are done. Rule 5 says that an accepted upload gets its audit, so a
+  queued one is passed over. The price is that a burst which fills the quota with queued audits gets
+  403 until one of them ends.
 
 ## Rules that must always hold
 1. A beat is listed exactly when valid and ready were both high on one cycle, and it's listed once.
@@ -24,6 +27,8 @@ None.
    what differs.
 10. The findings file has every finding once, and nothing else.
 11. Causes never change a match, a status, an existing count or whether an audit is clean.
+12. An upload deletes nothing unless I asked it to, and never touches another engineer's audits.
+13. An upload that makes room stops deleting as soon as it fits, and tells me what it deleted.
 
 ## Other rules
 - The link delivers in order, so two beats that swap places are one dropped and one duplicated.
@@ -66,9 +71,20 @@ None.
   traces that differs from the upload. Anything else, such as a full or unreadable disk, leaves it
   queued to be tried again.
 - Traces, reports and findings files all count toward the quota, and an upload that would pass it
-  gets 403. No room is set aside for a report or a findings file, so a burst isn't refused for those
-  that don't exist yet. They're always saved, so those of queued audits can take an engineer past
-  their quota.
+  gets 403 unless it makes room. No room is set aside for a report or a findings file, so a burst
+  isn't refused for those that don't exist yet. They're always saved, so those of queued audits can
+  take an engineer past their quota.
+- An upload makes room if its `make_room` is `true` and the quota would refuse it. It deletes the
+  engineer's audits that have ended, whether done or failed, oldest upload first, until its traces
+  fit. A `make_room` that's anything but `true` or `false`, even empty, gets 400.
+- The deletions and the new audit are saved together or not at all. So an upload deletes nothing if
+  it can't make enough room, is refused for another reason, or repeats an existing audit.
+- Only the 200 or 202 for an upload with `make_room=true` has `deleted`. `make_room` plays no part in
+  whether two uploads are the same.
+- Room is only made for bytes. An engineer with 10,000 audits gets 409 for an upload that fits the
+  quota, but one that has to make room is accepted, since it leaves no more than 10,000.
+- The page's box for making room is unticked whenever its form is fresh, as it is after an upload.
+  The page says how many audits an upload deleted.
 - A deleted audit is gone at once, and so is all that it counted toward the quota, even if it was
   running. Its traces may stay in the store's files for a day.
 - A deleted account is gone at once, and its audits are then removed one at a time.
