@@ -1,5 +1,6 @@
 // The routes for each engineer's audits.
 import error
+import format { Flat }
 import json { Json }
 import multipart
 import settings
@@ -8,9 +9,10 @@ import server/http { Accepted, Reply, Request, Response, SignedIn }
 import server/private_rows { Private }
 import server/updates
 import server/verbs { Verbs }
-import ./access
+import ./access { Viewer }
 import ./reports { Summary }
-import ./state { Audit, AuditName, database }
+import ./room { Share }
+import ./state { Audit, AuditName, State, database }
 import ./traces
 
 const max_trace_bytes = 16 << 20
@@ -61,8 +63,12 @@ fn view(id: Str, audit: Audit) -> AuditView {
   AuditView { id, name: audit.name, uploaded_at: audit.uploaded_at, status, summary }
 }
 
+// Only an upload that asked to make room is told what it deleted.
+data Uploaded is Json { audit: Flat<AuditView>, deleted: List<Text>? }
+
 fn upload(caller: SignedIn<Text>, request: Request, form: multipart.Form) -> Response {
   name = error.check_field("name", AuditName.of(form.fields.get("name") else ""), "is too long")
+  may_delete = asks_to_make_room(form)
   pair = [trace_in(request, form, "sender"), trace_in(request, form, "receiver")]
   quota = settings.Given<Quota>.get()
   folder = database.upload_folder()
@@ -72,17 +78,50 @@ fn upload(caller: SignedIn<Text>, request: Request, form: multipart.Form) -> Res
 
     // A client that got no reply can safely send its upload again.
     if state.audits.find(it => it.upload, audit.upload_key(tx.user_id)) is some(((_, id), _)) {
-      return http.json_of(200, view(id, access.audit(state, viewer, id)))
+      return http.json_of(200, uploaded(id, access.audit(state, viewer, id), may_delete, []))
     }
 
-    if tx.files.bytes_used_by(tx.user_id) + pair.sum(trace => trace.size) > quota.bytes {
-      fail error.forbidden("Your storage is full. Delete some audits first.", code: "over_quota")
-    }
+    excess = tx.files.bytes_used_by(tx.user_id) + pair.sum(trace => trace.size) - quota.bytes
+    deleted = make_room(edit state, viewer, excess, may_delete) else fail error.forbidden(
+      "Your storage is full. Delete some audits first.",
+      code: "over_quota",
+    )
 
     id = tx.new_id()
     state.audits.insert(viewer.key(id), Private(tx.user_id, audit))
     state.add_inputs(viewer.key(id), pair[0], pair[1])
-    Accepted(view(id, audit)).respond()
+    Accepted(uploaded(id, audit, may_delete, deleted)).respond()
+  })
+}
+
+fn uploaded(id: Str, audit: Audit, may_delete: Bool, deleted: List<Text>) -> Uploaded {
+  Uploaded { audit: Flat(view(id, audit)), deleted: if may_delete { deleted } else { none } }
+}
+
+fn asks_to_make_room(form: multipart.Form) -> Bool {
+  value = form.fields.get("make_room") else "false"
+  if value is not ("true" | "false") { fail error.bad_request("make_room must be true or false") }
+  value == "true"
+}
+
+// Frees `excess` bytes of the viewer's quota, and returns the ids of the audits that it deleted. If
+// it can't, it deletes nothing and returns none.
+fn make_room(edit state: State, viewer: Viewer, excess: Int, may_delete: Bool) -> List<Text>? {
+  if excess <= 0 { return [] }
+  if not may_delete { return none }
+
+  ids = (try room.choose(shares_of(state, viewer), excess)).map(share => share.id)
+
+  // Their files go with their rows, and an audit that has ended has no inputs.
+  for id in ids { state.audits.remove(viewer.key(id)) }
+  ids
+}
+
+// The oldest upload comes first.
+fn shares_of(state: State, viewer: Viewer) -> List<Share> {
+  state.audits.all().under(viewer.engineer()).keys().map(((_, id)) => {
+    audit = access.audit(state, viewer, id)
+    Share { id, bytes: audit.file_bytes(), is_queued: audit.status is :queued }
   })
 }
 

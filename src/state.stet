@@ -28,6 +28,15 @@ pub data Audit {
   status: Status = :queued,
 }
 
+// What an audit counts toward its owner's quota.
+pub fn Audit.file_bytes(self) -> Size {
+  @sender.blob.size + @receiver.blob.size + match @status {
+    :queued | :failed => 0
+    :done(_, report) => report.blob.size
+    :done_with_findings(_, report, findings) => report.blob.size + findings.blob.size
+  }
+}
+
 // Both traces, or a piece of each.
 pub data TracePair { sender: List<u8>, receiver: List<u8> }
 
@@ -181,14 +190,23 @@ pub State is saved_state.Stored {
     )
 
     // Every other writer waits for a change, and the largest pair's pieces take about half a
-    // second.
+    // second. An audit that has ended has none.
+    is_upload = not audits.all_changes(before.audits, (_, old_row, _) => old_row is not none)
     var touched = 0
-    _ = audits.all_changes(before.audits, (_, _, _) => {
-      touched += 1
+    _ = audits.all_changes(before.audits, (_, old_row, new_row) => {
+      makes_room = is_upload
+        and new_row is none
+        and old_row is some(stored)
+        and access.read_audit(writer, stored) is some(was)
+        and was.status is not :queued
+      if not makes_room { touched += 1 }
       true
     })
 
-    tx.guard_rule("a change touches at most one audit", touched <= 1)
+    tx.guard_rule(
+      "a change touches at most one audit, apart from ended ones that an upload deletes",
+      touched <= 1,
+    )
 
     count = audits.count_under(tx.user_id)
     tx.guard_rule(

@@ -121,6 +121,9 @@ test "a piece comes with its audit, and stays as it is until that ends" {
   expect wrong_owner == rule
 }
 
+const one_audit_rule =
+  "a change touches at most one audit, apart from ended ones that an upload deletes"
+
 test "a change touches at most one audit" {
   broken = refusal("ann", state => {
     add_audit(edit state, "ann", 1)
@@ -131,7 +134,31 @@ test "a change touches at most one audit" {
     }
   })
 
-  expect broken == "a change touches at most one audit"
+  expect broken == one_audit_rule
+}
+
+test "only an upload deletes several audits, and only its engineer's that have ended" {
+  var before = State {}
+  for number in 0..2 {
+    before.audits.put(("ann", "{number}"), Private("ann", Audit {
+      ..new_audit(number),
+      status: :failed,
+    }))
+  }
+
+  (user, uploads, expected) = each(
+    ("ann", 1, none),
+    ("ann", 0, some(one_audit_rule)),
+    ("ann", 2, some(one_audit_rule)),
+    ("bo", 1, some("an engineer can change only their own audits")),
+  )
+
+  broken = rule_broken(before, user, state => {
+    for number in 0..2 { state.audits.remove(("ann", "{number}")) }
+    for number in 2..2 + uploads { add_audit(edit state, user, number) }
+  })
+
+  expect broken == expected
 }
 
 test "an engineer has at most 10,000 audits" {
