@@ -1,4 +1,5 @@
 const problem = document.getElementById("problem");
+const notice = document.getElementById("notice");
 const list = document.getElementById("audits");
 
 let edits = 0;
@@ -13,7 +14,7 @@ document.addEventListener("submit", async (event) => {
   const body = form.enctype === "multipart/form-data" ? fields : new URLSearchParams(fields);
   const request = form.matches(".delete") ? { method: "DELETE" } : { method: "POST", body };
   const editsWhenSent = edits;
-  problem.textContent = "";
+  problem.textContent = notice.textContent = "";
   try {
     const reply = await fetch(url, request);
     if (!reply.ok) {
@@ -23,6 +24,7 @@ document.addEventListener("submit", async (event) => {
       if (edits === editsWhenSent) form.reset();
       history.replaceState(null, "", "/");
       refresh();
+      if (fields.has("make_room")) showDeleted((await reply.json()).deleted.length);
     } else {
       location.assign("/");
     }
@@ -30,6 +32,12 @@ document.addEventListener("submit", async (event) => {
     problem.textContent = "The server didn't answer. Please try again.";
   }
 });
+
+// The oldest audits are often on another page of the list, where nobody would see them go.
+function showDeleted(count) {
+  const audits = count === 1 ? "audit" : "audits";
+  if (count > 0) notice.textContent = `Deleted ${count} old ${audits} to make room.`;
+}
 
 // One fetch runs at a time, so that an old list can't replace a newer one.
 let isStale = false;

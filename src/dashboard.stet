@@ -34,6 +34,7 @@ fn home(visitor: IfSignedIn<Text>) -> Response {
     {style}
     <h1>Valid Ready Beat Auditor</h1>
     <p id="problem" role="alert"></p>
+    <p id="notice" role="status"></p>
     {content}
     {script_element}
     </html>
@@ -61,6 +62,10 @@ fn workbench() -> Html {
       <label>Name <input name="name"></label>
       <label>Sender trace <input name="sender" type="file" required></label>
       <label>Receiver trace <input name="receiver" type="file" required></label>
+      <label class="option">
+        <input name="make_room" type="checkbox" value="true" autocomplete="off">
+        Delete old audits if my storage is full
+      </label>
       <button>Audit</button>
     </form>
     <div id="audits"></div>

@@ -24,6 +24,14 @@ test "a visitor gets the login form, and an engineer gets the upload form" with 
   })
 }
 
+test "the upload form has a box for making room, which starts unticked" with scenarios {
+  with_server(() => {
+    home = sign_up("ann").get("/").body.words().list().join(" ")
+    box = `<input name="make_room" type="checkbox" value="true" autocomplete="off">`
+    expect home.contains("{box} Delete old audits if my storage is full </label>")
+  })
+}
+
 test "the page's policy allows the script that it was sent with" with scenarios {
   with_server(() => {
     home = anonymous().get("/")

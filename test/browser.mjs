@@ -10,6 +10,14 @@ const attribute = (tag, name) => tag.match(new RegExp(`\\s${name}="([^"]*)"`))?.
 
 const textOf = (html) => html.replace(/<[^>]*>/g, " ").replace(/\s+/g, " ").trim();
 
+// What an input adds to its form. A checkbox adds nothing unless it's ticked.
+function fieldsOf(input, typed) {
+  const name = attribute(input, "name");
+  if (attribute(input, "type") !== "checkbox") return [[name, typed[name] ?? ""]];
+  const isTicked = typed[name] ?? /\schecked\b/.test(input);
+  return isTicked ? [[name, attribute(input, "value") ?? "on"]] : [];
+}
+
 const maxConnections = 6;
 
 // Its tabs share one cookie, and six connections.
@@ -152,7 +160,7 @@ export class Tab {
     return textOf(this.html);
   }
 
-  // Fills in the page's inputs, by name.
+  // Fills in the page's inputs, by name. A checkbox takes true or false.
   type(values) {
     for (const [name, value] of Object.entries(values)) {
       this.page.typed[name] = value;
@@ -169,7 +177,7 @@ export class Tab {
     assert(form, `there's no button "${label}" in: ${this.text}`);
     const tag = form.match(/<form[^>]*>/)[0];
     const button = form.match(new RegExp(`<button[^>]*>${label}<`))[0];
-    const inputs = (form.match(/<input[^>]*>/g) ?? []).map((input) => attribute(input, "name"));
+    const inputs = form.match(/<input[^>]*>/g) ?? [];
 
     let isPrevented = false;
     const handled = this.page.listeners.submit({
@@ -179,8 +187,8 @@ export class Tab {
         getAttribute: (name) => attribute(tag, name),
         matches: (selector) => selector === `.${attribute(tag, "class")}`,
         enctype: attribute(tag, "enctype") ?? "application/x-www-form-urlencoded",
-        fields: inputs.map((name) => [name, typed[name] ?? ""]),
-        reset: () => inputs.forEach((name) => delete typed[name]),
+        fields: inputs.flatMap((input) => fieldsOf(input, typed)),
+        reset: () => inputs.forEach((input) => delete typed[attribute(input, "name")]),
       },
     });
 

@@ -27,8 +27,9 @@ const shows = (tab, text) =>
 const holds = (browser, count) =>
   until(() => browser.connections === count, () => `it holds ${browser.connections} connections`);
 
-async function startServer() {
-  server = spawn(process.env.PROGRAM, { stdio: "ignore", timeout: 300_000 });
+async function startServer(settings = {}) {
+  const env = { ...process.env, ...settings };
+  server = spawn(process.env.PROGRAM, { env, stdio: "ignore", timeout: 300_000 });
   await until(() => ann.fetch("/healthz").catch(() => false), () => "the server didn't start");
 }
 
@@ -395,6 +396,50 @@ await test("a page whose session has ended goes back to the login form", async (
   await killServer();
   await startServer();
   await shows(tab, "Log in");
+});
+
+// A clean pair of this many bytes in all, which is padded with a comment of its own.
+const padded = (name, bytes = 100_000) => ({
+  name,
+  sender: new Blob([`#${name}`.padEnd(bytes - 13, "."), "\n1,1,a\n"]),
+  receiver: new Blob(["1,1,a\n"]),
+});
+
+const cleanIn = (tab) => [...tab.text.matchAll(/(\w+) Clean/g)].map((it) => it[1]).join(" ");
+
+await test("an upload only makes room if its box is ticked, and says so", async (context) => {
+  await killServer();
+  await startServer({ QUOTA_BYTES: "350000" });
+  const browser = await signUp("full");
+  const tabs = [await openList(context, "/", browser), await openList(context, "/", browser)];
+  const [tab] = tabs;
+  const allList = (names) =>
+    until(() => tabs.every((it) => cleanIn(it) === names), () => `expected ${names}: ${tab.text}`);
+
+  await shows(tab, "Delete old audits if my storage is full");
+  for (const name of ["A", "B"]) await tab.press("Audit", padded(name));
+  await tab.press("Audit", { ...padded("C"), make_room: true });
+  await allList("C B A");
+  assert(!tab.text.includes("to make room"));
+
+  await tab.press("Audit", padded("D"));
+  await shows(tab, "Your storage is full");
+  await allList("C B A");
+
+  await tab.press("Audit", { make_room: true });
+  await allList("D C B");
+  await shows(tab, "Deleted 1 old audit to make room.");
+  assert(!tab.text.includes("Your storage is full"));
+
+  // The box is unticked again for the next pair.
+  await tab.press("Audit", padded("E", 200_000));
+  await shows(tab, "Your storage is full");
+  assert(!tab.text.includes("to make room"));
+
+  await tab.press("Audit", { make_room: true });
+  await allList("E D");
+  await shows(tab, "Deleted 2 old audits to make room.");
+  for (const each of tabs) assert.equal(each.loads, 1);
 });
 
 await killServer();
