@@ -12,7 +12,7 @@ import server/verbs { Verbs }
 import ./access { Viewer }
 import ./reports { Summary }
 import ./room { Share }
-import ./state { Audit, AuditName, State, database }
+import ./state { Audit, AuditKey, AuditName, State, database }
 import ./traces
 
 const max_trace_bytes = 16 << 20
@@ -81,14 +81,15 @@ fn upload(caller: SignedIn<Text>, request: Request, form: multipart.Form) -> Res
       return http.json_of(200, uploaded(id, access.audit(state, viewer, id), may_delete, []))
     }
 
+    // The new audit is queued, so it can't be deleted here. A failure takes it out again.
+    id = tx.new_id()
+    state.audits.insert(viewer.key(id), Private(tx.user_id, audit))
     excess = tx.files.bytes_used_by(tx.user_id) + pair.sum(trace => trace.size) - quota.bytes
     deleted = make_room(edit state, viewer, excess, may_delete) else fail error.forbidden(
       "Your storage is full. Delete some audits first.",
       code: "over_quota",
     )
 
-    id = tx.new_id()
-    state.audits.insert(viewer.key(id), Private(tx.user_id, audit))
     state.add_inputs(viewer.key(id), pair[0], pair[1])
     Accepted(uploaded(id, audit, may_delete, deleted)).respond()
   })
@@ -107,20 +108,53 @@ fn asks_to_make_room(form: multipart.Form) -> Bool {
 // Frees `excess` bytes of the viewer's quota, and returns the ids of the audits that it deleted. If
 // it can't, it deletes nothing and returns none.
 fn make_room(edit state: State, viewer: Viewer, excess: Int, may_delete: Bool) -> List<Text>? {
+  claim if not may_delete or excess <= 0 or result is none { identical(state, old state) }
+
+  // Just the audits that it names are gone, each of which had ended, and no other has changed.
+  claim if result is some(ids) {
+    every key: AuditKey {
+      if key.0 == viewer.engineer() and ids.has(key.1) {
+        has_ended(old state, viewer, key.1) and state.audits.row(key) is none
+      } else {
+        identical(state.audits.row(key), (old state).audits.row(key))
+      }
+    }
+  }
+
   if excess <= 0 { return [] }
   if not may_delete { return none }
 
   ids = (try room.choose(shares_of(state, viewer), excess)).map(share => share.id)
 
   // Their files go with their rows, and an audit that has ended has no inputs.
-  for id in ids { state.audits.remove(viewer.key(id)) }
+  for done, id in ids {
+    invariant every key: AuditKey {
+      if key.0 == viewer.engineer() and ids[..done].has(key.1) {
+        state.audits.row(key) is none
+      } else {
+        identical(state.audits.row(key), (old state).audits.row(key))
+      }
+    }
+
+    state.audits.remove(viewer.key(id))
+  }
+
   ids
+}
+
+spec fn has_ended(state: State, viewer: Viewer, id: Text) -> Bool {
+  state.audits.row(viewer.key(id)) is some(stored)
+    and access.read_audit(viewer, stored) is some(audit)
+    and audit.status is not :queued
 }
 
 // The oldest upload comes first.
 fn shares_of(state: State, viewer: Viewer) -> List<Share> {
-  state.audits.all().under(viewer.engineer()).keys().map(((_, id)) => {
-    audit = access.audit(state, viewer, id)
+  claim every share in result { share.is_queued or has_ended(state, viewer, share.id) }
+
+  state.audits.all().under(viewer.engineer()).to_list().map((((_, id), stored)) => {
+    audit =
+      access.read_audit(viewer, stored) else panic("an audit belongs to the engineer in its key")
     Share { id, bytes: audit.file_bytes(), is_queued: audit.status is :queued }
   })
 }
