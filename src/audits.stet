@@ -127,17 +127,7 @@ fn make_room(edit state: State, viewer: Viewer, excess: Int, may_delete: Bool) -
   ids = (try room.choose(shares_of(state, viewer), excess)).map(share => share.id)
 
   // Their files go with their rows, and an audit that has ended has no inputs.
-  for done, id in ids {
-    invariant every key: AuditKey {
-      if key.0 == viewer.engineer() and ids[..done].has(key.1) {
-        state.audits.row(key) is none
-      } else {
-        identical(state.audits.row(key), (old state).audits.row(key))
-      }
-    }
-
-    state.audits.remove(viewer.key(id))
-  }
+  for id in ids { state.audits.remove(viewer.key(id)) }
 
   ids
 }

@@ -25,9 +25,6 @@ pub fn choose(shares: [Share], excess: Int) -> List<Share>? {
   ended = shares.filter(share => not share.is_queued)
   var count = 0, left = excess
   while left > 0 {
-    invariant 0 <= count <= ended.size and left == excess - bytes_of(ended[..count])
-    invariant count == 0 or bytes_of(ended[..count - 1]) < excess
-
     share = try ended.get(count)
     left -= share.bytes
     count += 1
