@@ -37,6 +37,23 @@ Use the page, or:
 That finds a payload change at the sender's cycle 1, a drop at its cycle 2, which is `trailing`, and
 a duplicate at the receiver's cycle 2, which is `repeated`.
 
+## Making room
+
+An upload that would pass your quota gets 403 `over_quota`. Add `-F make_room=true`, or tick "Delete
+old audits if my storage is full" on the page, and it deletes your audits instead, oldest upload
+first, until its traces fit. The field is `true` or `false`, and anything else gets 400.
+
+With `true`, a 200 or a 202 also has `deleted`, the ids of the audits that this upload deleted, oldest
+first. The page says how many there were.
+- **A queued audit is never deleted,** since every accepted upload gets its audit. So a burst that
+  fills your storage with queued audits still gets 403. Send it again once some have finished. An
+  audit may go as soon as it has ended, whether or not you've read it.
+- An upload deletes nothing if it can't make enough room, is refused for another reason, or repeats
+  an audit. So if its answer is lost and you send it again, `deleted` is empty the second time.
+- Room is made for the traces alone, and not for their report or for the limit of 10,000 audits.
+- Other engineers' uploads wait while it deletes, which took about 1.5 seconds for 10,000 audits.
+  Your own next upload then waits for their files to be removed, which took about 4 more.
+
 ## Several tabs
 
 Leave as many tabs open as you like. One that's in view updates itself. One that's out of view
@@ -108,7 +125,7 @@ An audit that finished before there were causes has none, and no bad bits or fin
 |-|-|
 | `POST /join`, `POST /login` | Take a `name` and a `password`, and set a session cookie |
 | `POST /logout`, `DELETE /me` | End the session, or delete the account and its audits |
-| `POST /audits` | Takes a multipart form with the files `sender` and `receiver`, and an optional `name`. Answers 202 with the audit, or 400 with the line that's bad |
+| `POST /audits` | Takes a multipart form with the files `sender` and `receiver`, and an optional `name` and `make_room`. Answers 202 with the audit, or 400 with the line that's bad |
 | `GET /audits?limit=&from=` | Your audits, newest first. Pass a page's `next` as `from` |
 | `GET /audits/:id` | Its `status` (`queued`, `done` or `failed`), and once it's done a `summary` with counts, `causes`, `bad_bits` and each side's first ten findings |
 | `GET /audits/:id/report` | The whole report, or 409 unless it's done |
@@ -182,6 +199,15 @@ For every route and worker, trusting sign-in and the store:
   the store's own indexes, which hold names, hashes and which audits are queued. The proof doesn't
   follow what's done with any of that afterward.
 
+For the step of an upload that makes room, given how many bytes it's over the quota:
+- It deletes nothing unless it was asked to and is over, and nothing if it can't make enough room.
+- It deletes just the audits whose ids it returns. Each was that engineer's, and had ended.
+- Given a list of audits and their sizes, it chooses from the front, passing over queued ones, and
+  stops at the first that frees enough. It gives up exactly when all that have ended are too little.
+
+Reading `make_room`, measuring the quota and each audit, listing them oldest first and writing
+`deleted` are only tested, as is that a refused or repeated upload deletes nothing.
+
 It's also proved that the pieces that a pair is cut into for its worker add up to both traces.
 Storing them and reading them back aren't proved.
 
@@ -190,14 +216,17 @@ Storing them and reading them back aren't proved.
   uploaded traces.
 - At every change, an audit has pieces exactly while it's queued. They're added with it, and none is
   changed or removed until it ends. An engineer has at most 10,000 audits.
-- No change touches more than one audit, so other writers never wait for a whole account's.
+- No change touches more than one audit, apart from ended ones that an upload deletes. So other
+  writers never wait for a whole backlog's pieces to be removed.
 
 **Only tested:** storing traces, and splitting them into cycles and fields; writing reports, and the
 page's HTML; that an accepted upload is audited despite crashes and disk faults; turns between
 engineers; quotas, how large a report and a findings file can be, and that a deleted audit gives all
 of its share back; events; and that no route shows one engineer another's data. The four steps that
 give causes, the counts of causes, the bad bits and the findings file are compared with slow, plain
-models on random traces. test/old_data.sh opens data that the version before causes wrote.
+models on random traces. test/old_data.sh opens data that the version before causes wrote. Making room
+is compared with a plain list on random uploads, and tried in bursts and under crashes and disk
+faults. test/most_audits.sh has one upload delete 10,000 audits.
 
 The page's script, src/dashboard.js, is tested by test/page.sh, against the built server: its forms,
 that one doesn't cut off another, that the list updates itself despite slow or failed requests and a
