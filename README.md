@@ -174,42 +174,46 @@ For any two traces, once they've been read:
   other matches left as they are.
 - Nothing is dropped or duplicated exactly when both sides accepted the same payloads in the same
   order. An audit is called clean exactly when that's so and both sides held every stalled beat.
-- Giving causes changes no beat's cycle, payload, status or match, and all of the above holds once
-  they've been given.
-- Every unmatched beat has exactly one cause, of a kind that its side can have. Reordered and
-  corrupted beats come in pairs that name each other and have the same cause, and no other beat
-  names one. A reordered pair has equal payloads, and a repeated beat has the payload of one of the
-  8 before it. No matched beat follows a trailing beat, and one does follow a lost beat. Which beats
-  get paired or called repeated is only tested.
+- Giving causes changes no beat's cycle, payload, status or match.
+- Every dropped or duplicated beat has exactly one cause, of a kind that its side can have. No
+  matched beat follows a trailing beat, and one does follow a lost beat.
+- Reordered and corrupted beats, and no others, come in pairs that name each other and have the same
+  cause. A reordered pair has equal payloads, and a repeated beat has the payload of one of the 8
+  before it. Which beats get paired or called repeated is only tested.
 - Both beats of a corrupted pair have the same diff, and no other beat has one. It's right in every
   digit, so it marks exactly what differs, and it has no leading zeros.
 - The list that the findings file is written from has each of a side's flags and unmatched beats
-  once, and nothing else, in order of cycle and with a payload change first within a cycle. Filling
-  in a finding's other fields, and writing its line, are only tested.
+  once, and nothing else, in order of cycle and with a payload change first within a cycle.
 - The summary's first findings are the sender's and then the receiver's, each in order of cycle.
   All are in the report, and none is repeated. A side shows them all, or its earliest ten.
 
-Those proofs are about the report that an audit returns. They don't show that it returns in time or
-without a panic, and they stop before the report becomes JSON or a page.
+In those last two, only a finding's side, cycle and fault are proved. The cause, payloads, other
+cycle and diff that it shows are only tested.
+
+The proofs don't show that an audit ends in time or without a panic, and they stop before its report
+becomes JSON, CSV or a page.
 
 For every route and worker, trusting sign-in and the store:
-- An audit's row is only added, changed or deleted on its owner's behalf, and the only edit is to
-  finish it. So a finished audit never changes.
+- An audit is only added, changed or deleted on its owner's behalf, and the only edit is to finish
+  it. So a finished audit never changes.
 - A stored audit can only be opened for its owner, apart from the traces that a worker reads, and
   the store's own indexes, which hold names, hashes and which audits are queued. The proof doesn't
   follow what's done with any of that afterward.
 
-For the step of an upload that makes room, given how many bytes it's over the quota:
-- It deletes nothing unless it was asked to and is over, and nothing if it can't make enough room.
-- It deletes just the audits whose ids it returns. Each was that engineer's, and had ended.
-- Given a list of audits and their sizes, it chooses from the front, passing over queued ones, and
-  stops at the first that frees enough. It gives up exactly when all that have ended are too little.
+For the step of an upload that makes room:
+- It deletes nothing unless it's told that you asked and that you're over the quota, and nothing if
+  it gives up.
+- It deletes just the audits whose ids it returns. Each was yours, and had ended.
 
-Reading `make_room`, measuring the quota and each audit, listing them oldest first and writing
-`deleted` are only tested, as is that a refused or repeated upload deletes nothing.
+**That an upload deletes oldest first, and just enough to fit, is only partly proved.** The rule for
+choosing is proved: given a list of audits and a number of bytes to free, it takes from the front,
+passes over queued ones, and stops as soon as it has enough. It gives up exactly when those that have
+ended are too little. It's only tested that an upload gives that rule the right list, sizes and
+number, and deletes what it chose. So are reading `make_room`, writing `deleted`, and that a refused
+or repeated upload deletes nothing.
 
-It's also proved that the pieces that a pair is cut into for its worker add up to both traces.
-Storing them and reading them back aren't proved.
+A worker audits a copy of the pair, which is stored in pieces. It's proved that the pieces add up to
+both traces. Storing them and reading them back are only tested.
 
 **Checked as the server runs:**
 - An audit is only marked done if the bytes that were audited have the same SHA-256 hashes as the
