@@ -160,6 +160,24 @@ test "a clean audit has a link to its file, and no causes" with scenarios {
   })
 }
 
+test "a link that hangs is clean, and its audit says how long it had waited" with scenarios {
+  with_server(() => {
+    ann = sign_up("ann")
+    path = path_of(upload(ann, "", "1,1,a\n" + "1,0,b\n".repeat(5000), "1,1,a\n0,0,0\n"))
+    expect gets_done(ann, path)
+
+    words = "The sender had been waiting for 5,000 cycles, since cycle 1, when its trace ended."
+    expect shown_list(ann).contains("Clean.</b> {words} Sent 1,")
+    for reply in [ann.get(path), ann.get("{path}/report")] {
+      expect reply.json_at("summary.is_clean") == "true"
+      expect reply.json_at("summary.waiting") == `[{"side":"sender","since":1,"cycles":5000}]`
+    }
+
+    expect ann.get("{path}/findings").body
+      == "side,cycle,fault,cause,payload,other_cycle,other_payload,diff\n"
+  })
+}
+
 test "the list links to older audits" with scenarios {
   with_server(() => {
     ann = sign_up("ann")
