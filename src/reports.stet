@@ -9,7 +9,7 @@ import ./matching { Cause, Matching, Received, Sent, Unmatched }
 import ./textbook
 import ./traces { Cycle }
 
-part findings, findings_file, first_findings
+part findings, findings_file, first_findings, waiting
 
 pub data Report is Json {
   summary: Summary,
@@ -34,6 +34,9 @@ pub data Summary is Json {
   // These are none only in an audit that finished before there were causes.
   causes: CauseCounts? = none,
   bad_bits: List<BadBit>? = none,
+
+  // This is none if neither trace ends in a stall, or if the audit finished before it was added.
+  waiting: List<Waiting>? = none,
 }
 
 pub type Side = sender | receiver
@@ -88,6 +91,7 @@ pub fn audit(sender: [Cycle], receiver: [Cycle]) -> Report {
   claim shows_first_findings(
     summary.first_findings, result.beats, result.sender_flags, result.receiver_flags,
   )
+  claim lists_waiting(summary.waiting, sender, receiver)
 
   // An engineer who sees "clean" looks no further.
   claim summary.is_clean

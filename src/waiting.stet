@@ -1,0 +1,30 @@
+// The beats that were still waiting when their traces ended. A trace can't tell a hang from a
+// recording that stopped, so these aren't findings.
+part of reports
+
+// The run of stalls that a side's trace ends with: its first cycle, and its length.
+pub data Waiting { side: Side, since: Size, cycles: Size }
+
+spec fn stalls_at(trace: [Cycle], at: Int) -> Bool {
+  0 <= at < trace.size and trace[at].valid and not trace[at].ready
+}
+
+// Whether this is the whole of the unbroken run of stalls at the end of that side's trace.
+spec fn Waiting.describes(self, side: Side, trace: [Cycle]) -> Bool {
+  @side == side
+    and @since + @cycles == trace.size
+    and (every at in @since..trace.size { stalls_at(trace, at) })
+    and not stalls_at(trace, @since - 1)
+}
+
+// Whether `waiting` has just the sides whose last cycle is a stall, with the sender first.
+spec fn lists_waiting(waiting: List<Waiting>?, sender: [Cycle], receiver: [Cycle]) -> Bool {
+  match (stalls_at(sender, sender.size - 1), stalls_at(receiver, receiver.size - 1)) {
+    (false, false) => waiting is none
+    (true, false) => waiting is some([only]) and only.describes(:sender, sender)
+    (false, true) => waiting is some([only]) and only.describes(:receiver, receiver)
+    (true, true) => waiting is some([first, second])
+      and first.describes(:sender, sender)
+      and second.describes(:receiver, receiver)
+  }
+}
