@@ -29,6 +29,8 @@
 11. Causes never change a match, a status, an existing count or whether an audit is clean.
 12. An upload deletes nothing unless I asked it to, and never touches another engineer's audits.
 13. An upload that makes room stops deleting as soon as it fits, and tells me what it deleted.
+14. An audit tells me whenever a trace ends with a beat still waiting, and never otherwise. Only
+    those that finished before there was `waiting` don't.
 
 ## Other rules
 - The link delivers in order, so two beats that swap places are one dropped and one duplicated.
@@ -39,7 +41,8 @@
   number on one side is never compared with one on the other.
 - The fewest faults are reported, and a duplicate needn't repeat anything.
 - Both sides are checked for payload changes and withdrawals, and each flag names its side.
-- A trace that ends during a stall isn't flagged for it.
+- A trace that ends during a stall isn't flagged for it, but its side is in `waiting`, however short
+  the stall. A payload change doesn't break a run of stalls.
 - A beat that's still on its way when the receiver's trace ends is reported as dropped.
 - If either of two equal beats could be matched, with the other matches left as they are, the
   earlier one is. So it's the later copy that's dropped or duplicated.

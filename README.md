@@ -89,6 +89,21 @@ unknown digit and a five, and is listed as `x5`. That rule has two limits:
 A finished audit is never redone, even if an earlier version read its traces differently, and the
 same upload gets that same audit. To audit a pair afresh, delete its audit or give it another name.
 
+## A link that hangs
+
+**A script must look at `waiting` to notice a hang.** A trace can't tell a hang from a recording that
+stopped, so a beat that's still waiting at the end isn't a finding. It makes no difference to
+`is_clean`, the counts or the findings file.
+
+If either side's last cycle is a stall, the summary has `waiting`, with an entry for each such side,
+the sender first:
+
+    "waiting": [{"side": "sender", "since": 1, "cycles": 5000}]
+
+`since` is the first cycle of that unbroken run of stalls, and `cycles` is its length. The page says
+so right after the verdict. Otherwise there's no `waiting`. Nor is there in an audit that finished
+before `waiting` was added, however its traces end.
+
 ## Causes and bad bits
 
 Every dropped or duplicated beat has a `cause`, which is the first of these that fits. NOTES.md has
@@ -127,7 +142,7 @@ An audit that finished before there were causes has none, and no bad bits or fin
 | `POST /logout`, `DELETE /me` | End the session, or delete the account and its audits |
 | `POST /audits` | Takes a multipart form with the files `sender` and `receiver`, and an optional `name` and `make_room`. Answers 202 with the audit, or 400 with the line that's bad |
 | `GET /audits?limit=&from=` | Your audits, newest first. Pass a page's `next` as `from` |
-| `GET /audits/:id` | Its `status` (`queued`, `done` or `failed`), and once it's done a `summary` with counts, `causes`, `bad_bits` and each side's first ten findings |
+| `GET /audits/:id` | Its `status` (`queued`, `done` or `failed`), and once it's done a `summary` with counts, `causes`, `bad_bits`, any `waiting` and each side's first ten findings |
 | `GET /audits/:id/report` | The whole report, or 409 unless it's done |
 | `GET /audits/:id/findings` | Every finding as CSV, or 409 unless it's done and has causes |
 | `GET /audits/:id/sender`, `…/receiver` | A trace, as it was uploaded |
@@ -174,6 +189,8 @@ For any two traces, once they've been read:
   other matches left as they are.
 - Nothing is dropped or duplicated exactly when both sides accepted the same payloads in the same
   order. An audit is called clean exactly when that's so and both sides held every stalled beat.
+- The summary's `waiting` has just the sides whose last cycle is a stall, the sender first, each with
+  the start and the length of its last run of stalls. It's absent exactly when there are none.
 - Giving causes changes no beat's cycle, payload, status or match.
 - Every dropped or duplicated beat has exactly one cause, of a kind that its side can have. No
   matched beat follows a trailing beat, and one does follow a lost beat.

@@ -9,7 +9,7 @@ import server/verbs { Verbs }
 import ./audits { AuditView, Wanted }
 import ./bad_bits { BadBit }
 import ./causes { CauseCounts }
-import ./reports { Fault, Finding, Summary }
+import ./reports { Fault, Finding, Summary, Waiting }
 
 const style: Html = embed "dashboard_style.html"
 const script: Str = embed "dashboard.js"
@@ -115,6 +115,7 @@ fn results(id: Str, summary: Summary) -> Html {
     "<b class='bad'>Faults found.</b>"
   }
 
+  waits = (summary.waiting else []).map(it => " {waiting_in_words(it)}").join("")
   var diagnosis = List<Html>(), downloads = List<Html>()
   downloads.push(
     "<p><a href='/audits/{id}/report'>Full report, with every beat and finding</a></p>"
@@ -136,13 +137,18 @@ fn results(id: Str, summary: Summary) -> Html {
   }
 
   """
-    <p>{verdict} Sent {summary.sent}, received {summary.received}, matched {summary.matched},
+    <p>{verdict}{waits} Sent {summary.sent}, received {summary.received}, matched {summary.matched},
     dropped {summary.dropped}, duplicated {summary.duplicated}.
     Payload changes: {summary.payload_changes}. Withdrawals: {summary.withdrawals}.</p>
     {diagnosis}
     <ul>{findings}</ul>
     {downloads}
     """
+}
+
+fn waiting_in_words(it: Waiting) -> Text {
+  how_long = "for {it.cycles.with_noun("cycle")}, since cycle {it.since}"
+  "The {it.side.name} had been waiting {how_long}, when its trace ended."
 }
 
 fn listing(title: Str, items: [Text]) -> Html {

@@ -38,7 +38,7 @@ pub fn accepted_beats(trace: [Cycle]) -> List<Beat> {
   beats
 }
 
-fn is_stalled(signals: Cycle) -> Bool { signals.valid and not signals.ready }
+pub fn is_stalled(signals: Cycle) -> Bool { signals.valid and not signals.ready }
 
 spec fn follows_stall(trace: [Cycle], at: Int) -> Bool {
   1 <= at < trace.size and trace[at - 1].valid and not trace[at - 1].ready

@@ -156,7 +156,7 @@ test "trailing beats may still have been on their way, but the audit isn't clean
 test "a clean audit has a link to its file, and no causes" with scenarios {
   with_server(() => {
     list = list_after_auditing("a b", "a b")
-    expect list.contains("Clean.") and not list.contains("Causes")
+    expect list.contains("Clean.") and not list.contains("Causes") and not list.contains("waiting")
   })
 }
 
@@ -175,6 +175,16 @@ test "a link that hangs is clean, and its audit says how long it had waited" wit
 
     expect ann.get("{path}/findings").body
       == "side,cycle,fault,cause,payload,other_cycle,other_payload,diff\n"
+  })
+}
+
+test "each side that was waiting is named after the verdict, the sender first" with scenarios {
+  with_server(() => {
+    ann = sign_up("ann")
+    expect gets_done(ann, path_of(upload(ann, "", "1,0,a\n1,1,a\n1,0,b\n1,0,c", "1,1,a\n1,0,b")))
+    sender = "The sender had been waiting for 2 cycles, since cycle 2, when its trace ended."
+    receiver = "The receiver had been waiting for 1 cycle, since cycle 1, when its trace ended."
+    expect shown_list(ann).contains("Faults found.</b> {sender} {receiver} Sent 1,")
   })
 }
 

@@ -107,7 +107,7 @@ pub fn audit(sender: [Cycle], receiver: [Cycle]) -> Report {
   proof matching.same_fates_keep_claims(beats, unexplained, sent, received)
   (sender_flags, receiver_flags) = (flags_in(sender), flags_in(receiver))
   Report {
-    summary: summarize(beats, sender_flags, receiver_flags),
+    summary: summarize(beats, sender_flags, receiver_flags, waiting_in(sender, receiver)),
     sender_flags,
     receiver_flags,
     beats,
@@ -136,7 +136,7 @@ fn flags_in(trace: [Cycle]) -> Flags {
   }
 }
 
-fn summarize(beats: Matching, sender: Flags, receiver: Flags) -> Summary {
+fn summarize(beats: Matching, sender: Flags, receiver: Flags, waiting: List<Waiting>?) -> Summary {
   proved require beats.is_in_cycle_order()
     and sender.is_in_cycle_order()
     and receiver.is_in_cycle_order()
@@ -161,5 +161,6 @@ fn summarize(beats: Matching, sender: Flags, receiver: Flags) -> Summary {
     first_findings: first_findings(beats, sender, receiver),
     causes: causes.count(beats),
     bad_bits: bad_bits.worst(beats.received),
+    waiting,
   }
 }

@@ -68,6 +68,24 @@ test "a summary counts both sides' flags, and shows each side's first ten findin
   expect summary.first_findings.map(it => it.cycle) == [0, 2, 2, 3, 5, 5, 6, 8, 8, 9, 1, 1]
 }
 
+test "a side that ends in a stall is waiting since its last run of stalls began" {
+  summary = audit_of("1,0,a 1,1,a 1,0,b 1,0,c", "1,1,a 1,0,b").summary
+  expect summary.first_findings.map(it => (it.side, it.cycle, it.fault))
+    == [(:sender, 3, :payload_changed)]
+  expect summary.waiting == some([
+    Waiting { side: :sender, since: 2, cycles: 2 },
+    Waiting { side: :receiver, since: 1, cycles: 1 },
+  ])
+
+  expect audit_of("0,1,0", "1,0,a 1,0,a").summary.waiting
+    == some([Waiting { side: :receiver, since: 0, cycles: 2 }])
+}
+
+test "a beat that was accepted or withdrawn at the end isn't waiting" {
+  trace = each("1,0,a 1,1,a", "1,0,a 0,0,a", "1,0,a 0,1,a")
+  expect not json.encode(audit_of(trace, trace)).contains("waiting")
+}
+
 // README.md tells the operator to allow for this. test/run.sh tries the longest trace.
 fn fits_its_allowance(sender: Str, receiver: Str) -> Bool {
   (report, pair_size) = (audit_of(sender, receiver), sender.size + receiver.size)

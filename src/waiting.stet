@@ -28,3 +28,18 @@ spec fn lists_waiting(waiting: List<Waiting>?, sender: [Cycle], receiver: [Cycle
       and second.describes(:receiver, receiver)
   }
 }
+
+fn waiting_in(sender: [Cycle], receiver: [Cycle]) -> List<Waiting>? {
+  claim lists_waiting(result, sender, receiver)
+
+  var waiting = List<Waiting>()
+  if last_stalls(:sender, sender) is some(it) { waiting.push(it) }
+  if last_stalls(:receiver, receiver) is some(it) { waiting.push(it) }
+  if waiting.is_empty() { none } else { waiting }
+}
+
+fn last_stalls(side: Side, trace: [Cycle]) -> Waiting? {
+  var since = trace.size
+  while since > 0 and handshake.is_stalled(trace[since - 1]) { since -= 1 }
+  if since == trace.size { none } else { Waiting { side, since, cycles: trace.size - since } }
+}
