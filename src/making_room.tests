@@ -138,6 +138,28 @@ test "an upload that's refused or repeated deletes nothing" with scenarios {
   })
 }
 
+test "a trace with no cycles is refused by name, and deletes nothing" with scenarios {
+  with_three_audits((ann, _) => {
+    asks = each(none, some("true"))
+    no_bytes = send_traces(ann, "D", asks, ("", ""))
+    expect no_bytes.status() == 400
+    expect no_bytes.text_at("message") == "the sender trace has no cycles"
+
+    // The long comment would have needed room.
+    for comment in ["# crashed", "#".repeat(100_000)] {
+      reply = send_traces(ann, "D", asks, (one_beat, "valid,ready,payload\n{comment}\n"))
+      expect reply.status() == 400
+      expect reply.text_at("message") == "the receiver trace has no cycles"
+    }
+
+    expect listed(ann) == "C B A"
+
+    idle = send_traces(ann, "idle", asks, ("0,0,0", "0,0,0"))
+    expect idle.status() == 202 and gets_done(ann, path_of(idle))
+    expect ann.get(path_of(idle)).json_at("summary.is_clean") == "true"
+  })
+}
+
 test "making room leaves another engineer's older audit alone, and outlasts a restart"
     with scenarios {
   with_server(() => {
