@@ -259,6 +259,44 @@ test "a trace that can't be read is refused, with its side and line" with scenar
   })
 }
 
+table Line | text: Str | is_cycle: Bool {
+  blank    | ""        | false
+  spaces   | " \t"     | false
+  comment  | "# 1,1,a" | false
+  idle     | "0,0,0"   | true
+  stall    | "1,0,a"   | true
+  beat     | "1,1,a"   | true
+}
+
+type Lines = List<Line> where it.size <= 3
+data DrawnTrace { has_mark: Bool, has_header: Bool, has_cr: Bool, lines: Lines }
+
+fn DrawnTrace.text(self) -> Text {
+  line_end = if @has_cr { "\r\n" } else { "\n" }
+  mark = if @has_mark { "\u{feff}" } else { "" }
+  header = if @has_header { "valid,ready,payload{line_end}" } else { "" }
+  "{mark}{header}{@lines.map(line => line.text).join(line_end)}"
+}
+
+fn DrawnTrace.has_cycle(self) -> Bool { @lines.any(line => line.is_cycle) }
+
+test "a pair gets an audit exactly when both of its traces recorded a cycle" (
+  sender: DrawnTrace,
+  receiver: DrawnTrace,
+) with scenarios {
+  with_server(() => {
+    ann = sign_up("ann")
+    reply = upload(ann, "", sender.text(), receiver.text())
+    if sender.has_cycle() and receiver.has_cycle() {
+      expect reply.status() == 202 and gets_done(ann, path_of(reply))
+    } else {
+      side = if sender.has_cycle() { "receiver" } else { "sender" }
+      expect reply.status() == 400 and reply.text_at("message") == "the {side} trace has no cycles"
+      expect ann.get("/audits").int_at("audits.size") == 0
+    }
+  })
+}
+
 // Creates one engineer who has an audit. The next tests find each route by themselves.
 fn set_up_customer(name: Str) -> Customer {
   (owner, spare) = (sign_up(name), log_in(name))
