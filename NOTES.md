@@ -67,7 +67,9 @@
 - A trace is prefixed if every cycle's payload, idle or not, is a lone `0` or begins with `0x` and
   has more after it. In any other trace, nothing is a prefix. No trace is refused for its style.
 - Payloads are compared without regard to case or leading zeros. An `x` or a `z` equals only itself.
-- A trace may have no cycles. An audit's name may be empty, and has at most 200 bytes.
+- An upload gets 400 if either trace has no cycles, even if it repeats an audit from when that was
+  allowed. Such an audit is kept, and finishes if it was queued.
+- An audit's name may be empty, and has at most 200 bytes.
 - An upload with the same name and traces as one of the engineer's audits gets 200 and that audit,
   unless it failed. An `idempotency-key` header makes no difference to an upload.
 - An audit fails only if it panics, takes over two minutes of CPU time, or was run on a copy of the

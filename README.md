@@ -76,6 +76,9 @@ seconds to audit, and from about 300 MB if it's clean to 800 MB if every beat is
 at once, so give the server 4 GB. If it runs short of memory, as it may when many such pairs are
 sent at once, some uploads get 413, 500 or 503. It's safe to send them again.
 
+A trace needs at least one cycle, which may be idle. Otherwise the upload gets 400, which names that
+trace, or the sender's if it's both.
+
 What `0x` means is settled for each trace by itself. A trace is *prefixed* if every cycle's payload,
 idle or not, either is a lone `0` or begins with `0x` and has more after it. There `0x5` is 5, and
 `0x0x5` is `x5`. Any other trace is *plain*, and nothing in it is a prefix, so `0x5` is a zero, an
@@ -140,7 +143,7 @@ An audit that finished before there were causes has none, and no bad bits or fin
 |-|-|
 | `POST /join`, `POST /login` | Take a `name` and a `password`, and set a session cookie |
 | `POST /logout`, `DELETE /me` | End the session, or delete the account and its audits |
-| `POST /audits` | Takes a multipart form with the files `sender` and `receiver`, and an optional `name` and `make_room`. Answers 202 with the audit, or 400 with the line that's bad |
+| `POST /audits` | Takes a multipart form with the files `sender` and `receiver`, and an optional `name` and `make_room`. Answers 202 with the audit, or 400 with the trace or the line that's bad |
 | `GET /audits?limit=&from=` | Your audits, newest first. Pass a page's `next` as `from` |
 | `GET /audits/:id` | Its `status` (`queued`, `done` or `failed`), and once it's done a `summary` with counts, `causes`, `bad_bits`, any `waiting` and each side's first ten findings |
 | `GET /audits/:id/report` | The whole report, or 409 unless it's done |

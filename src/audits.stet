@@ -157,9 +157,12 @@ fn trace_in(request: Request, form: multipart.Form, field: Literal) -> [u8] {
   }
 
   request.compute(() => {
-    _ = traces.parse(file.content) catch line {
+    cycles = traces.parse(file.content) catch line {
       fail error.bad_request("line {line.number} of the {field} trace: {line.problem.reason}")
     }
+
+    // This isn't left to `parse`, since a worker may have an empty trace from an earlier version.
+    if cycles.is_empty() { fail error.bad_request("the {field} trace has no cycles") }
   })
 
   file.content

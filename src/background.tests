@@ -195,7 +195,7 @@ test "an engineer who leaves with a backlog has all of it erased, even across a 
     (ann, bo) = (sign_up("ann"), sign_up("bo"))
     bos = path_of(upload_lossy(bo, "smoke"))
     set_disk_fault(:slow(200ms))
-    _ = tasks.map_index(20, i => upload(ann, "run {i}", "1,1,5e4d\n", ""))
+    _ = tasks.map_index(20, i => upload(ann, "run {i}", "1,1,5e4d\n", "0,0,0\n"))
     expect count_with_status(ann, "queued") >= 10
     expect ann.delete("/me").status() == 204
 

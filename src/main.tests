@@ -13,6 +13,7 @@ import ./clients { gets_done, log_in, path_of, post_form, sign_up, upload }
 fn with_server(scenario: fn()) { scenarios.run(main, scenario) }
 
 const one_beat = "1,1,a\n"
+const idle = "0,0,0\n"
 
 test "an upload is stored, and survives a crash" with scenarios {
   with_server(() => {
@@ -88,22 +89,23 @@ test "an audit's findings are a download for its owner alone" with scenarios {
 test "a findings file counts toward the quota, to the byte" with scenarios {
   with_server(() => {
     ann = sign_up("ann")
-    path = path_of(upload(ann, "first", one_beat, ""))
+    path = path_of(upload(ann, "first", one_beat, idle))
     expect gets_done(ann, path)
-    used = ["sender", "report", "findings"].sum(file => ann.get("{path}/{file}").body.size)
+    used =
+      ["sender", "receiver", "report", "findings"].sum(file => ann.get("{path}/{file}").body.size)
 
-    room = each(one_beat.size - 1, one_beat.size)
+    needed = one_beat.size + idle.size
+    room = each(needed - 1, needed)
     kill()
     start(["QUOTA_BYTES={used + room}"])
-    expect upload(ann, "second", one_beat, "").status()
-      == if room < one_beat.size { 403 } else { 202 }
+    expect upload(ann, "second", one_beat, idle).status() == if room < needed { 403 } else { 202 }
   })
 }
 
 test "an upload that's sent again, even at the same time, makes one audit" with scenarios {
   with_server(() => {
     ann = sign_up("ann")
-    replies = simulate(only: [], () => tasks.map_index(3, _ => upload(ann, "a", one_beat, "")))
+    replies = simulate(only: [], () => tasks.map_index(3, _ => upload(ann, "a", one_beat, idle)))
     expect replies.map(reply => reply.status()).sorted() == [200, 200, 202]
     expect replies.all(reply => path_of(reply) == path_of(replies[0]))
   })
@@ -112,11 +114,11 @@ test "an upload that's sent again, even at the same time, makes one audit" with 
 test "an upload with another name, trace or engineer is a new audit" with scenarios {
   with_server(() => {
     (ann, bo) = (sign_up("ann"), sign_up("bo"))
-    expect upload(ann, "a", one_beat, "").status() == 202
-    expect upload(ann, "b", one_beat, "").status() == 202
-    expect upload(ann, "a", "", "").status() == 202
+    expect upload(ann, "a", one_beat, idle).status() == 202
+    expect upload(ann, "b", one_beat, idle).status() == 202
+    expect upload(ann, "a", idle, idle).status() == 202
     expect upload(ann, "a", one_beat, one_beat).status() == 202
-    expect upload(bo, "a", one_beat, "").status() == 202
+    expect upload(bo, "a", one_beat, idle).status() == 202
   })
 }
 
@@ -127,11 +129,11 @@ test "a full quota refuses uploads, but never an accepted audit's report" with s
 
     path = path_of(upload(ann, "12 bytes", one_beat, one_beat))
     expect gets_done(ann, path)
-    expect upload(ann, "more", one_beat, "").text_at("error") == "over_quota"
-    expect upload(bo, "more", one_beat, "").status() == 202
+    expect upload(ann, "more", one_beat, idle).text_at("error") == "over_quota"
+    expect upload(bo, "more", one_beat, idle).status() == 202
 
     expect ann.delete(path).status() == 204
-    expect upload(ann, "more", one_beat, "").status() == 202
+    expect upload(ann, "more", one_beat, idle).status() == 202
   })
 }
 
@@ -300,8 +302,8 @@ test "a pair gets an audit exactly when both of its traces recorded a cycle" (
 // Creates one engineer who has an audit. The next tests find each route by themselves.
 fn set_up_customer(name: Str) -> Customer {
   (owner, spare) = (sign_up(name), log_in(name))
-  uploaded =
-    upload(owner, "{name}'s run", "# {name}\n1,1,{codec.hex(name.repeat(4))}\n", "# {name}\n")
+  sender = "# {name}\n1,1,{codec.hex(name.repeat(4))}\n"
+  uploaded = upload(owner, "{name}'s run", sender, "# {name}\n{idle}")
   expect gets_done(owner, path_of(uploaded))
   Customer { people: [owner], leavers: [(spare, spare.new_request("POST", "/logout", ""))] }
 }

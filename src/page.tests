@@ -191,7 +191,10 @@ test "each side that was waiting is named after the verdict, the sender first" w
 test "the list links to older audits" with scenarios {
   with_server(() => {
     ann = sign_up("ann")
-    for name in ["first", "second"] { expect gets_done(ann, path_of(upload(ann, name, "", ""))) }
+    for name in ["first", "second"] {
+      expect gets_done(ann, path_of(upload(ann, name, "0,0,0", "0,0,0")))
+    }
+
     newest = ann.get("/audit-list?limit=1").body
     expect newest.contains("second") and newest.contains("Clean.") and not newest.contains("first")
 

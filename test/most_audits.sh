@@ -40,7 +40,7 @@ done
 # This pair fits the quota, so it deletes nothing, and is one audit too many.
 test "$(make_room sender.csv receiver.csv)" = 409
 
-head -c 16777216 /dev/zero | tr '\0' '\n' >blank.csv
+{ printf 0,0,0; head -c 16777211 /dev/zero | tr '\0' '\n'; } >blank.csv
 stop
 start $(((32 << 20) - 1))
 test "$(make_room blank.csv blank.csv)" = 403

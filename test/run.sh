@@ -97,12 +97,12 @@ test "$(as_ann -f "$URL/audits/$id/findings" | tail -n 1 | cut -d , -f 8 | tr -c
 # One more cycle, or one byte over 16 MiB, is refused.
 { cat sender.csv; echo 0,0,0; } >too_long.csv
 expect "$(upload too_long.csv receiver.csv)" 'line 250001 of the sender trace'
-head -c 16777216 /dev/zero | tr '\0' '\n' >blank.csv
+{ printf 0,0,0; head -c 16777211 /dev/zero | tr '\0' '\n'; } >blank.csv
 { cat blank.csv; echo; } >too_big.csv
 expect "$(upload sender.csv too_big.csv)" 'the receiver trace is over 16777216 bytes'
 
 # The store's journal escapes line feeds and the byte 251, so these pairs take the longest to save.
-{ printf '#'; head -c 16777215 /dev/zero | LC_ALL=C tr '\0' '\373'; } >comment.csv
+{ printf '0,0,0\n#'; head -c 16777209 /dev/zero | LC_ALL=C tr '\0' '\373'; } >comment.csv
 for trace in comment.csv blank.csv; do
   expect "$(upload "$trace" "$trace")" '"queued"'
 done
