@@ -107,6 +107,33 @@ test "an upload makes room by deleting the oldest audit, and says so" with scena
   })
 }
 
+// Sends D as a client does that gives every part a file name.
+fn send_as_files(client: TestClient, name: [u8], make_room: Str) -> Reply {
+  (sender, receiver) = pair("D", 100_000)
+  post_form(client, [
+    :file("sender", "sender", "", sender),
+    :file("receiver", "receiver", "", receiver),
+    :file("name", "name", "", name),
+    :file("make_room", "make_room", "", make_room),
+  ])
+}
+
+test "an upload is named and makes room though every part has a file name" with scenarios {
+  with_three_audits((ann, ids) => {
+    expect send_as_files(ann, "nightly", "yes").status() == 400
+    expect send_as_files(ann, "n".repeat(201), "true").status() == 400
+    expect send_as_files(ann, [0xff], "true").status() == 400
+    expect listed(ann) == "C B A"
+
+    reply = send_as_files(ann, "nightly", "true")
+    expect reply.status() == 202 and reply.text_at("name") == "nightly"
+    expect deleted_by(reply) == [ids[0]]
+
+    again = send_traces(ann, "nightly", "true", pair("D", 100_000))
+    expect again.status() == 200 and path_of(again) == path_of(reply)
+  })
+}
+
 test "an upload stops deleting as soon as it fits, to the byte" with scenarios {
   (bytes, count, left) = each(
     (48_293, 0, "D C B A"),
