@@ -1,0 +1,94 @@
+// Scenes about an upload's text fields, whose parts some clients give a file name.
+import server/scenarios { Reply, TestClient }
+import ./clients { sign_up }
+import ./main
+
+type Field = name | make_room
+
+table Label | header: Str {
+  missing   | ""
+  plain     | "content-type: text/plain\r\n"
+  binary    | "content-type: application/octet-stream\r\n"
+  utf_8     | "content-type: text/plain; charset=utf-8\r\n"
+  latin_1   | "content-type: text/plain; charset=ISO-8859-1\r\n"
+  utf_16    | "content-type: text/plain; charset=utf-16\r\n"
+}
+
+type Value = yes | no | letters(NearLimit) | accents | text(Text) | bytes(List<u8>)
+type NearLimit = Int where 199 <= it <= 201
+
+fn Value.content(self) -> List<u8> {
+  match self {
+    :yes => copy "true".bytes
+    :no => copy "false".bytes
+    :letters(count) => "n".repeat(count).into_bytes()
+    :accents => "é".repeat(100).into_bytes()
+    :text(text) => copy text.bytes
+    :bytes(bytes) => bytes
+  }
+}
+
+data DrawnPart { field: Field, label: Label, value: Value, has_file_name: Bool }
+type DrawnParts = List<DrawnPart> where it.size <= 3
+
+const boundary = "5d41402abc4b2a76"
+
+// multipart.encode can't label a field, or give it bytes that aren't UTF-8.
+fn send(client: TestClient, parts: [DrawnPart]) -> Reply {
+  start = "--{boundary}\r\ncontent-disposition: form-data"
+  var body = List<u8>()
+  for side in ["sender", "receiver"] {
+    body.extend("{start}; name={side}; filename=trace\r\n\r\n1,1,a\r\n")
+  }
+
+  for it in parts {
+    file_name = if it.has_file_name { "; filename=part" } else { "" }
+    body.extend("{start}; name={it.field.name}{file_name}\r\n{it.label.header}\r\n")
+    body.extend(it.value.content())
+    body.extend("\r\n")
+  }
+
+  body.extend("--{boundary}--\r\n")
+  client.with_header("content-type", "multipart/form-data; boundary={boundary}")
+    .call_with_bytes("POST", "/audits", body)
+}
+
+// What an answer shows of the two fields.
+fn outcome(reply: Reply) -> (Int, Text?, Bool) {
+  name: Text? = if reply.status() == 202 { reply.text_at("name") } else { none }
+  (reply.status(), name, reply.body.contains(`"deleted":[]`))
+}
+
+test "a file name makes no difference to any field, however it's labeled or repeated" (
+  parts: DrawnParts,
+) with scenarios {
+  scenarios.run(main.main, () => {
+    as_fields = parts.map(it => DrawnPart { ..it, has_file_name: false })
+    as_files = parts.map(it => DrawnPart { ..it, has_file_name: true })
+    expected = outcome(send(sign_up("ann"), as_fields))
+    expect outcome(send(sign_up("bo"), as_files)) == expected
+    expect outcome(send(sign_up("cy"), parts)) == expected
+  })
+}
+
+test "a name is read in the charset that its part is labeled with" with scenarios {
+  scenarios.run(main.main, () => {
+    value = Value.bytes([0x63, 0x61, 0x66, 0xe9])
+    name = DrawnPart { field: :name, label: :latin_1, value, has_file_name: each(false, true) }
+    expect outcome(send(sign_up("ann"), [name])) == (202, "café", false)
+  })
+}
+
+test "a field that's sent twice is refused, whichever parts have a file name" with scenarios {
+  scenarios.run(main.main, () => {
+    first = DrawnPart {
+      field: each(Field.all),
+      label: :missing,
+      value: :yes,
+      has_file_name: each(false, true),
+    }
+
+    second = DrawnPart { ..first, has_file_name: each(false, true) }
+    expect send(sign_up("ann"), [first, second]).status() == 400
+  })
+}
