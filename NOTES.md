@@ -70,6 +70,9 @@
 - An upload gets 400 if either trace has no cycles, even if it repeats an audit from when that was
   allowed. Such an audit is kept, and finishes if it was queued.
 - An audit's name may be empty, and has at most 200 bytes.
+- `name` and `make_room` are read alike whether or not their parts have a file name. Either gets 400
+  if it's sent twice, or isn't UTF-8 and isn't labeled as Latin-1. A part with an empty file name and
+  no bytes is what a browser sends when no file is chosen, and counts as not sent.
 - An upload with the same name and traces as one of the engineer's audits gets 200 and that audit,
   unless it failed. An `idempotency-key` header makes no difference to an upload.
 - An audit fails only if it panics, takes over two minutes of CPU time, or was run on a copy of the

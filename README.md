@@ -143,7 +143,7 @@ An audit that finished before there were causes has none, and no bad bits or fin
 |-|-|
 | `POST /join`, `POST /login` | Take a `name` and a `password`, and set a session cookie |
 | `POST /logout`, `DELETE /me` | End the session, or delete the account and its audits |
-| `POST /audits` | Takes a multipart form with the files `sender` and `receiver`, and an optional `name` and `make_room`. Answers 202 with the audit, or 400 with the trace or the line that's bad |
+| `POST /audits` | Takes a multipart form with the files `sender` and `receiver`, and an optional `name` and `make_room`, whose parts may have a file name too. Answers 202 with the audit, or 400 with the trace or the line that's bad |
 | `GET /audits?limit=&from=` | Your audits, newest first. Pass a page's `next` as `from` |
 | `GET /audits/:id` | Its `status` (`queued`, `done` or `failed`), and once it's done a `summary` with counts, `causes`, `bad_bits`, any `waiting` and each side's first ten findings |
 | `GET /audits/:id/report` | The whole report, or 409 unless it's done |

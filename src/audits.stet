@@ -12,7 +12,7 @@ import server/verbs { Verbs }
 import ./access { Viewer }
 import ./reports { Summary }
 import ./room { Share }
-import ./state { Audit, AuditKey, AuditName, State, database }
+import ./state { Audit, AuditKey, AuditName, State, database, max_name_bytes }
 import ./traces
 
 const max_trace_bytes = 16 << 20
@@ -67,8 +67,9 @@ fn view(id: Str, audit: Audit) -> AuditView {
 data Uploaded is Json { audit: Flat<AuditView>, deleted: List<Text>? }
 
 fn upload(caller: SignedIn<Text>, request: Request, form: multipart.Form) -> Response {
-  name = error.check_field("name", AuditName.of(form.fields.get("name") else ""), "is too long")
-  may_delete = asks_to_make_room(form)
+  given_name = text_in(request, form, "name") else ""
+  name = error.check_field("name", AuditName.of(given_name), "is too long")
+  may_delete = asks_to_make_room(request, form)
   pair = [trace_in(request, form, "sender"), trace_in(request, form, "receiver")]
   quota = settings.Given<Quota>.get()
   folder = database.upload_folder()
@@ -99,8 +100,31 @@ fn uploaded(id: Str, audit: Audit, may_delete: Bool, deleted: List<Text>) -> Upl
   Uploaded { audit: Flat(view(id, audit)), deleted: if may_delete { deleted } else { none } }
 }
 
-fn asks_to_make_room(form: multipart.Form) -> Bool {
-  value = form.fields.get("make_room") else "false"
+// Some clients give every part a file name, and multipart then leaves its bytes as they are. So
+// such a part is read again without one, by a field's rules for charsets.
+fn text_in(request: Request, form: multipart.Form, field: Literal) -> Text? {
+  value = form.fields.get(field)
+  file = form.file(field) else return value
+  if value is not none {
+    fail error.bad_request("{field}: it was sent more than once")
+  }
+
+  // Neither field may be longer than a name, and the largest part is too much to read again.
+  if file.content.size > max_name_bytes { fail error.bad_request("{field}: is too long") }
+
+  boundary = request.media_type_parameter("boundary") else panic("a form has a boundary")
+  unnamed = concat([
+    "--{boundary}\r\ncontent-disposition: form-data; name={field}\r\n",
+    "content-type: {file.header.client_content_type}\r\n\r\n",
+    file.content,
+    "\r\n--{boundary}--",
+  ])
+
+  multipart.read_with_files(request.header("content-type"), unnamed).fields.get(field)
+}
+
+fn asks_to_make_room(request: Request, form: multipart.Form) -> Bool {
+  value = text_in(request, form, "make_room") else "false"
   if value is not ("true" | "false") { fail error.bad_request("make_room must be true or false") }
   value == "true"
 }

@@ -8,8 +8,9 @@ import ./access
 import ./reports { Summary }
 
 const max_audits_per_engineer = 10_000
+pub const max_name_bytes = 200
 
-pub type AuditName = Text where it.size <= 200
+pub type AuditName = Text where it.size <= max_name_bytes
 
 // An audit is `queued` until it ends, whether or not a worker has begun it. `report` is a
 // reports.Report in JSON, and `findings` is CSV. Only an audit that finished before there were

@@ -101,6 +101,14 @@ expect "$(upload too_long.csv receiver.csv)" 'line 250001 of the sender trace'
 { cat blank.csv; echo; } >too_big.csv
 expect "$(upload sender.csv too_big.csv)" 'the receiver trace is over 16777216 bytes'
 
+# So is the longest name, in the charset that takes the most memory to read.
+head -c 33554432 /dev/zero | LC_ALL=C tr '\0' '\351' >name.txt
+echo 0,0,0 >idle.csv
+for part in '<name.txt' @name.txt; do
+  expect "$(as_ann "$URL/audits" -F "name=$part;type=text/plain; charset=iso-8859-1" \
+    -F sender=@idle.csv -F receiver=@idle.csv)" 'name: is too long'
+done
+
 # The store's journal escapes line feeds and the byte 251, so these pairs take the longest to save.
 { printf '0,0,0\n#'; head -c 16777209 /dev/zero | LC_ALL=C tr '\0' '\373'; } >comment.csv
 for trace in comment.csv blank.csv; do
