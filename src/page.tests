@@ -144,6 +144,31 @@ test "the list says what happened to each kind of beat, and gives the other cycl
   })
 }
 
+test "the list shows where wide payloads differ, and gives the highest bit" with scenarios {
+  with_server(() => {
+    ann = sign_up("ann")
+    wide = "5a".repeat(32)
+    changed = "{wide[..13]}b{wide[14..]}"
+    expect gets_done(ann, path_of(upload(ann, "", "1,0,{wide}\n1,1,{changed}", "1,1,{changed}")))
+    expect gets_done(ann, path_of(upload(ann, "", "1,1,{wide}", "1,1,7{wide[1..]}")))
+
+    list = shown_list(ann)
+    (rest, zeros) = (wide[..31], "0".repeat(31))
+    expect list.contains(
+      "from …a{rest}… at cycle 0 to …b{rest}… (diff 1{zeros}…, highest bit 200)</li>"
+    )
+
+    (sent, arrived, diff) =
+      ("{wide[..32]}…", "7{wide[1..32]}…", "(diff 2{zeros}…, highest bit 253)")
+    expect list.contains(
+      "{sent} was corrupted, and arrived as {arrived} at receiver cycle 0 {diff}"
+    )
+    expect list.contains(
+      "{arrived} arrived corrupted, and was sent as {sent} at sender cycle 0 {diff}"
+    )
+  })
+}
+
 test "trailing beats may still have been on their way, but the audit isn't clean" with scenarios {
   with_server(() => {
     list = list_after_auditing("a b c", "a")

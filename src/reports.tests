@@ -288,6 +288,60 @@ test "32 digits aren't cut, and a diff is of the whole payloads" {
   expect change.diff == "…" + "0".repeat(32)
 }
 
+const wide = "5a".repeat(32)
+
+// What's sent of the first finding, from its payload on.
+fn shown_of(report: Report) -> List<Text> {
+  written = json.parse(json.encode(report.summary))
+  finding = written.at("first_findings").item(0)
+  digits: List<Text> = ["payload", "other_payload", "diff"].map(name => finding.at(name).text())
+  bit = finding.at("highest_bit").opt_int() else return digits
+  digits + ["{bit}"]
+}
+
+test "a payload change at bit 200 shows the 32 places from there" {
+  changed = "{wide[..13]}b{wide[14..]}"
+  report = audit_of("1,0,{wide} 1,1,{changed}", "1,1,{changed}")
+  expect report.summary.first_findings.size == 1
+  expect shown_of(report) == [
+    "…b5a5a5a5a5a5a5a5a5a5a5a5a5a5a5a5…",
+    "…a5a5a5a5a5a5a5a5a5a5a5a5a5a5a5a5…",
+    "10000000000000000000000000000000…",
+    "200",
+  ]
+}
+
+test "a beat that's corrupted at bit 253 shows its first 32 digits, and the file has all 64" {
+  arrived = "7{wide[1..]}"
+  report = audit_of_beats(wide, arrived)
+  expect shown_of(report) == [
+    "5a5a5a5a5a5a5a5a5a5a5a5a5a5a5a5a…",
+    "7a5a5a5a5a5a5a5a5a5a5a5a5a5a5a5a…",
+    "20000000000000000000000000000000…",
+    "253",
+  ]
+
+  expect report.findings_csv().lines()[1]
+    == "sender,0,dropped,corrupted,{wide},0,{arrived},2{"0".repeat(63)}"
+}
+
+test "a beat that's corrupted at bit 127 shows its last 32 digits, and no highest bit" {
+  expect shown_of(audit_of_beats(wide, "{wide[..32]}d{wide[33..]}")) == [
+    "…5a5a5a5a5a5a5a5a5a5a5a5a5a5a5a5a",
+    "…da5a5a5a5a5a5a5a5a5a5a5a5a5a5a5a",
+    "80000000000000000000000000000000",
+  ]
+}
+
+test "a short payload is padded to the places that are shown, and an x is four bits" {
+  expect shown_of(audit_of_beats("5", "x" + "0".repeat(32))) == [
+    "00000000000000000000000000000000…",
+    "x0000000000000000000000000000000…",
+    "x0000000000000000000000000000000…",
+    "131",
+  ]
+}
+
 const header = "side,cycle,fault,cause,payload,other_cycle,other_payload,diff"
 
 fn file_of(lines: [Text]) -> Text { "{header}\n" + lines.map(line => "{line}\n").join("") }
