@@ -52,6 +52,24 @@ pub fn diff(a: Str, b: Str) -> Text {
   unpadded(marks)
 }
 
+// What a summary shows of two payloads: each of them, their diff, and any highest bit.
+pub fn shown(a: Str, b: Str) -> List<Text> {
+  whole: List<Text> = [a, b, diff(a, b)]
+  width = whole[2].size
+  if width <= 32 {
+    return whole.map(it => if it.size > 32 { "…{it[it.size - 32..]}" } else { it })
+  }
+
+  parts: List<Text> = whole.map(it => {
+    padded = it.pad_start(width, '0')
+    left_out = padded.size - width
+    "{if left_out > 0 { "…" } else { "" }}{padded[left_out..left_out + 32]}…"
+  })
+
+  bits = whole[2].replace("x", "f").bytes.map(digit => value_of(digit).to_radix(2, 4)).join("")
+  parts + ["{unpadded(bits).size - 1}"]
+}
+
 // A beat, as the model of causes sees it. `cause` is empty until it has one.
 pub data ModelBeat {
   payload: Text,

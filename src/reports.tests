@@ -1,5 +1,5 @@
 import random
-import ./models { ModelBeat }
+import ./models { Digit, ModelBeat, payload_of }
 
 // Audits two traces whose cycles are separated by spaces.
 fn audit_of(sender: Str, receiver: Str) -> Report {
@@ -290,10 +290,10 @@ test "32 digits aren't cut, and a diff is of the whole payloads" {
 
 const wide = "5a".repeat(32)
 
-// What's sent of the first finding, from its payload on.
-fn shown_of(report: Report) -> List<Text> {
+// What's sent of a first finding: its payload, the other, the diff and any highest bit.
+fn shown_of(report: Report, index: Int = 0) -> List<Text> {
   written = json.parse(json.encode(report.summary))
-  finding = written.at("first_findings").item(0)
+  finding = written.at("first_findings").item(index)
   digits: List<Text> = ["payload", "other_payload", "diff"].map(name => finding.at(name).text())
   bit = finding.at("highest_bit").opt_int() else return digits
   digits + ["{bit}"]
@@ -340,6 +340,34 @@ test "a short payload is padded to the places that are shown, and an x is four b
     "x0000000000000000000000000000000…",
     "131",
   ]
+}
+
+type Width = Int where 0 <= it <= 70
+
+// The payloads have `above` and `below` digits in common, on either side of their own.
+test "wherever two payloads differ, each first finding shows it" (
+  above: Width,
+  below: Width,
+  one: List<Digit>,
+  other: List<Digit>,
+  seed: u32,
+) {
+  var rng = random.new(u64(seed))
+  common: List<Digit> = List.filled_by(above + below, _ => rng.below(18))
+  [a, b] = [one, other].map(own => payload_of(common[..above] + own + common[above..]))
+    else panic("there are two")
+  if a == b { return }
+
+  // Each side has a payload change, and then its half of a corrupted pair.
+  report = audit_of("1,0,{b} 1,1,{a}", "1,0,{a} 1,1,{b}")
+  expect report.summary.first_findings.size == 4
+  for index, finding in report.summary.first_findings {
+    digits = [finding.payload, finding.other_payload].map(it => (it else "").trim_prefix("…"))
+    expect digits[0] != digits[1]
+    expect (finding.diff else "").bytes.any(mark => mark is '1'..='9' | 'a'..='f' | 'x')
+    expect shown_of(report, index)
+      == if index < 2 { models.shown(a, b) } else { models.shown(b, a) }
+  }
 }
 
 const header = "side,cycle,fault,cause,payload,other_cycle,other_payload,diff"
