@@ -31,6 +31,8 @@
 13. An upload that makes room stops deleting as soon as it fits, and tells me what it deleted.
 14. An audit tells me whenever a trace ends with a beat still waiting, and never otherwise. Only
     those that finished before there was `waiting` don't.
+15. A first finding that has a diff shows digits that differ. Only in an audit that finished before
+    there was `highest_bit` may it not.
 
 ## Other rules
 - The link delivers in order, so two beats that swap places are one dropped and one duplicated.

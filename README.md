@@ -165,7 +165,13 @@ The findings file has a line for each flag and each unmatched beat, under this h
 A paired beat's other is its counterpart, on the other side. A payload change has the new payload
 and a diff, and its other is the cycle before. A withdrawal has the payload that was withdrawn. Fields
 that don't apply are empty. The summary's `first_findings` have the same fields where they aren't
-empty, but a payload or a diff of over 32 digits is cut to `…` and its last 32.
+empty, but show at most 32 digits of each:
+- If the diff has over 32 digits, they show the 32 places that begin at its first digit, and the same
+  places of both payloads, padded with zeros. There's a `…` at each end where digits are left out.
+  Such a finding also has `highest_bit`, the highest bit that differs, where an `x` in the diff stands
+  for all four of its bits.
+- In any other finding, a payload of over 32 digits is cut to `…` and its last 32. So is every long
+  payload and diff in an audit that finished before `highest_bit` was added.
 
 **Where payloads repeat, the counts are the lowest possible, but the cycles may not be the faulty
 ones.** With `c c c b c` sent and `c c b c c` received, `b` is reported as dropped and as

@@ -203,7 +203,7 @@ fn flag_in_words(finding: Finding, payload: Html) -> Html {
     finding.other_payload,
     finding.diff,
   ) else return "{words}, with {payload} on offer"
-  "{words}, from {code(before)} at cycle {cycle} to {payload} (diff {code(diff)})"
+  "{words}, from {code(before)} at cycle {cycle} to {payload} ({diff_in_words(diff, finding.highest_bit)})"
 }
 
 fn pair_in_words(finding: Finding, payload: Html) -> Html {
@@ -212,9 +212,14 @@ fn pair_in_words(finding: Finding, payload: Html) -> Html {
   match (finding.side, finding.diff) {
     (:sender, none) => "{payload} arrived out of order, at receiver cycle {cycle}"
     (:receiver, none) => "{payload} arrived out of order, and was sent at sender cycle {cycle}"
-    (:sender, some(diff)) => "{payload} was corrupted, and arrived as {code(other)} at receiver cycle {cycle} (diff {code(diff)})"
-    (:receiver, some(diff)) => "{payload} arrived corrupted, and was sent as {code(other)} at sender cycle {cycle} (diff {code(diff)})"
+    (:sender, some(diff)) => "{payload} was corrupted, and arrived as {code(other)} at receiver cycle {cycle} ({diff_in_words(diff, finding.highest_bit)})"
+    (:receiver, some(diff)) => "{payload} arrived corrupted, and was sent as {code(other)} at sender cycle {cycle} ({diff_in_words(diff, finding.highest_bit)})"
   }
+}
+
+fn diff_in_words(diff: Str, highest_bit: Int?) -> Html {
+  bit = highest_bit else return "diff {code(diff)}"
+  "diff {code(diff)}, highest bit {bit}"
 }
 
 fn code(digits: Str) -> Html { "<code>{digits}</code>" }

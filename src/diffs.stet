@@ -71,3 +71,14 @@ fn between_digits(a: u8, b: u8) -> u8 {
   (some(left), some(right)) = (a.to_digit(16), b.to_digit(16)) else return 'x'
   hex_digits[left ^ right]
 }
+
+// The highest bit that a diff marks. An `x` stands for all four of its bits.
+pub fn highest_bit(diff: Str) -> Int {
+  marked: Int = if diff[0] == 'x' {
+    15
+  } else {
+    diff[0].to_digit(16) else panic("a diff is in hex")
+  }
+
+  4 * (diff.size - 1) + marked.bit_width() - 1
+}

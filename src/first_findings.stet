@@ -82,17 +82,31 @@ fn first_ten(side: Side, beats: Matching, flags: Flags) -> List<Finding> {
     }
   }
 
-  places.first_items(findings_per_side).map(place => {
-    whole = finding_at(place, side, beats, flags)
-    Finding {
-      ..whole,
-      payload: whole.payload.map(it => shortened(it)),
-      other_payload: whole.other_payload.map(it => shortened(it)),
-      diff: whole.diff.map(it => shortened(it)),
-    }
-  })
+  places.first_items(findings_per_side)
+    .map(place => shortened(finding_at(place, side, beats, flags)))
 }
 
-fn shortened(digits: Str) -> Text {
-  if digits.size > max_shown_digits { "…{digits.last_bytes(max_shown_digits)}" } else { digits }
+// Shows the same places of both payloads and of their diff. They're the lowest ones that still have
+// the diff's first digit.
+fn shortened(whole: Finding) -> Finding {
+  diff = whole.diff else ""
+  lowest = max(diff.size - max_shown_digits, 0)
+  Finding {
+    ..whole,
+    payload: whole.payload.map(it => excerpt(it, lowest)),
+    other_payload: whole.other_payload.map(it => excerpt(it, lowest)),
+    diff: whole.diff.map(it => excerpt(it, lowest)),
+    highest_bit: if lowest > 0 { diffs.highest_bit(diff) } else { none },
+  }
+}
+
+// The digits from place `lowest` up, with `…` at each end where any are left out.
+fn excerpt(digits: Str, lowest: Size) -> Text {
+  if lowest == 0 and digits.size <= max_shown_digits { return digits }
+
+  end = lowest + max_shown_digits
+  var shown: Text = if digits.size > end { "…" } else { "" }
+  for place in reverse lowest..end { shown.push(diffs.digit_at(digits, place)) }
+  if lowest > 0 { shown.add("…") }
+  shown
 }

@@ -54,6 +54,9 @@ pub data Finding {
   other_cycle: Size? = none,
   other_payload: Text? = none,
   diff: Text? = none,
+
+  // Only a first finding has this, and only if its diff is too long to show.
+  highest_bit: Int? = none,
 }
 
 spec fn Flags.describes(self, trace: [Cycle]) -> Bool {

@@ -268,11 +268,11 @@ test "a beat's other is an index, and its finding's is a cycle" {
 }
 
 test "a first finding cuts what's over 32 digits, and the report has it in full" {
-  (zeros, cut) = ("0".repeat(39), "…" + "0".repeat(32))
+  zeros = "0".repeat(39)
   report = audit_of_beats("1{zeros}", "8{zeros}")
-  expect report.summary.first_findings.map(
-    it => [it.payload, it.other_payload, it.diff].all(field => field == cut)
-  ) == [true, true]
+  cut = "{zeros[..31]}…"
+  expect shown_of(report, 0) == ["1{cut}", "8{cut}", "9{cut}", "159"]
+  expect shown_of(report, 1) == ["8{cut}", "1{cut}", "9{cut}", "159"]
   expect report.beats.sent[0] is :dropped(sent)
     and sent.payload == "1{zeros}"
     and sent.diff == "9{zeros}"
@@ -283,9 +283,16 @@ test "a first finding cuts what's over 32 digits, and the report has it in full"
 
 test "32 digits aren't cut, and a diff is of the whole payloads" {
   digits = "123456789abcdef0".repeat(2)
-  change = audit_of("1,0,{digits} 1,0,f{digits}", "").summary.first_findings[0]
-  expect change.other_payload == digits and change.payload == "…{digits}"
-  expect change.diff == "…" + "0".repeat(32)
+  expect shown_of(audit_of("1,0,{digits} 1,0,0", "")) == ["0", digits, digits]
+  expect shown_of(audit_of("1,0,{digits} 1,0,f{digits}", ""))
+    == ["f{digits[..31]}…", "0{digits[..31]}…", "f{"0".repeat(31)}…", "131"]
+}
+
+test "a first finding with no diff shows the last 32 digits of its payload" {
+  digits = "123456789abcdef0".repeat(2)
+  expect audit_of("1,1,f{digits}", "").summary.first_findings == [
+    Finding { side: :sender, cycle: 0, fault: :dropped, cause: :trailing, payload: "…{digits}" },
+  ]
 }
 
 const wide = "5a".repeat(32)

@@ -90,6 +90,7 @@ id=$(upload wide_sender.csv wide_receiver.csv | id_of)
 wait_for_audit "$id"
 audit=$(as_ann "$URL/audits/$id")
 expect "$audit" '"bad_bits":[{"bit":0,"rose":1,"fell":0,"unknown":0},{"bit":1,"rose":0,"fell":1,'
+expect "$audit" '"diff":"ffffffffffffffffffffffffffffffff…","highest_bit":67108847}'
 test ${#audit} -lt 2000
 test "$(as_ann -f "$URL/audits/$id/findings" | tail -n 1 | cut -d , -f 8 | tr -cd f | wc -c)" \
   -eq 16777212
