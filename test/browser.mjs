@@ -160,6 +160,13 @@ export class Tab {
     return textOf(this.html);
   }
 
+  // Follows the first link that has this text.
+  follow(label) {
+    const address = this.html.match(new RegExp(`<a href=['"]([^'"]*)['"]>${label}</a>`))?.[1];
+    assert(address, `there's no link "${label}" in: ${this.text}`);
+    return this.visit(address);
+  }
+
   // Fills in the page's inputs, by name. A checkbox takes true or false.
   type(values) {
     for (const [name, value] of Object.entries(values)) {

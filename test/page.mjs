@@ -74,9 +74,9 @@ function beginUpload(tab, name) {
 }
 
 // Uploads a pair from outside any tab, and waits until it has been audited.
-async function audit(name, browser = ann) {
+async function audit(name, browser = ann, fields = lossy) {
   const body = new FormData();
-  for (const [field, value] of Object.entries({ name, ...lossy })) body.append(field, value);
+  for (const [field, value] of Object.entries({ name, ...fields })) body.append(field, value);
   const { id } = await (await browser.fetch("/audits", { method: "POST", body })).json();
   const status = async () => (await (await browser.fetch(`/audits/${id}`)).json()).status;
   await until(async () => (await status()) === "done", () => `"${name}" never finished`);
@@ -440,6 +440,28 @@ await test("an upload only makes room if its box is ticked, and says so", async 
   await allList("E D");
   await shows(tab, "Deleted 2 old audits to make room.");
   for (const each of tabs) assert.equal(each.loads, 1);
+});
+
+await test("an older page that's emptied says so, and leads to the newest", async (context) => {
+  await killServer();
+  await startServer({ QUOTA_BYTES: "350000" });
+  const browser = await signUp("paging");
+  await audit("oldest", browser, padded("oldest", 300_000));
+  for (let run = 1; run <= 50; run++) await audit(`run${run}`, browser, clean);
+
+  const tab = await openList(context, "/", browser);
+  await tab.follow("Older audits");
+  await shows(tab, "oldest Clean.");
+  await shows(tab, "Newest audits");
+
+  await audit("nightly", browser, { ...padded("nightly"), make_room: "true" });
+  await shows(tab, "No older audits.");
+  assert(!tab.text.includes("No audits yet."));
+  assert.equal(tab.loads, 2);
+
+  await tab.follow("Newest audits");
+  await shows(tab, "nightly Clean.");
+  assert(!tab.text.includes("Newest audits"));
 });
 
 await killServer();
