@@ -227,3 +227,50 @@ test "the list links to older audits" with scenarios {
     expect ann.get("/audit-list?{query}").body.contains("first")
   })
 }
+
+// The list that the link with this text leads to, if there's such a link.
+fn list_behind(client: TestClient, list: Str, label: Str) -> Text? {
+  (before, after) = list.cut_text("'>{label}</a>")
+  if after is none { return none }
+  address = try before.cut_last('\'').1
+  client.get(address.replace("/", "/audit-list")).body
+}
+
+fn names_in(list: Str) -> List<Text> {
+  list.split_text("<h2>").list()[1..].map(rest => rest.cut('<').0)
+}
+
+type Fates = List<Bool> where it.size <= 5
+
+// The tab is opened on the audits that follow the newest `skipped`, and then some are deleted.
+test "whatever is deleted, any page says what it has and leads to every audit" (
+  are_kept: Fates,
+  skipped: u8,
+) with scenarios {
+  with_server(() => {
+    ann = sign_up("ann")
+    paths = List.filled_by(are_kept.size, at => path_of(upload(ann, "{at}", "1,1,a", "1,1,a")))
+    passed = Int(skipped) % max(paths.size, 1)
+    from: Text = if passed > 0 { ann.get("/audits?limit={passed}").text_at("next") } else { "" }
+
+    var kept = List<Text>(), on_page = List<Text>()
+    for at, is_kept in reverse are_kept {
+      if not is_kept {
+        expect ann.delete(paths[at]).status() == 204
+        continue
+      }
+
+      kept.push("{at}")
+      if at < paths.size - passed { on_page.push("{at}") }
+    }
+
+    list = ann.get("/audit-list?from={from}").body
+    expect names_in(list) == on_page
+    expect list.contains("No audits yet.") == (passed == 0 and kept.is_empty())
+    expect list.contains("No older audits.") == (passed > 0 and on_page.is_empty())
+
+    newest = list_behind(ann, list, "Newest audits")
+    expect (newest is not none) == (passed > 0)
+    expect names_in(newest else list) == kept
+  })
+}
