@@ -95,6 +95,8 @@
   quota, but one that has to make room is accepted, since it leaves no more than 10,000.
 - The page's box for making room is unticked whenever its form is fresh, as it is after an upload.
   The page says how many audits an upload deleted.
+- Every page of older audits links to "Newest audits", and says "No older audits." if it's empty. Only
+  the first page says "No audits yet."
 - A deleted audit is gone at once, and so is all that it counted toward the quota, even if it was
   running. Its traces may stay in the store's files for a day.
 - A deleted account is gone at once, and its audits are then removed one at a time.

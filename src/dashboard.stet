@@ -75,7 +75,12 @@ fn workbench() -> Html {
 fn audit_list(caller: SignedIn<Text>, request: Request, wanted: Wanted) -> Response {
   listed = audits.list(caller, request, wanted)
   var parts: List<Html> = listed.audits.map(audit => card(audit))
-  if parts.is_empty() { parts.push("<p>No audits yet.</p>") }
+  is_older = not wanted.from.is_empty()
+  if parts.is_empty() {
+    parts.push(if is_older { "<p>No older audits.</p>" } else { "<p>No audits yet.</p>" })
+  }
+
+  if is_older { parts.push("<p><a href='/'>Newest audits</a></p>") }
   if listed.next is some(next) {
     parts.push("<p><a href='/?from={next}'>Older audits</a></p>")
   }
