@@ -23,8 +23,8 @@ they all match, it's about 12. So allow each engineer 25 times the quota, and 4 
 audit (40 MB at most). The store also has a second copy of each queued pair, which counts toward no
 quota and may stay for a day.
 
-Data from a version that gave no causes opens as it is. That version can't open it again once this
-one has finished an audit, so take a backup if you may want to go back.
+Data from an earlier version opens as it is. That version may not open it again once this one has
+finished an audit, so take a backup if you may want to go back.
 
 Use the page, or:
 
@@ -254,9 +254,9 @@ page's HTML; that an accepted upload is audited despite crashes and disk faults;
 engineers; quotas, how large a report and a findings file can be, and that a deleted audit gives all
 of its share back; events; and that no route shows one engineer another's data. The four steps that
 give causes, the counts of causes, the bad bits and the findings file are compared with slow, plain
-models on random traces. test/old_data.sh opens data that the version before causes wrote. Making room
-is compared with a plain list on random uploads, and tried in bursts and under crashes and disk
-faults. test/most_audits.sh has one upload delete 10,000 audits.
+models on random traces. test/old_data.sh and test/before_waiting.sh open data that earlier versions
+wrote. Making room is compared with a plain list on random uploads, and tried in bursts and under
+crashes and disk faults. test/most_audits.sh has one upload delete 10,000 audits.
 
 The page's script, src/dashboard.js, is tested by test/page.sh, against the built server: its forms,
 that one doesn't cut off another, that the list updates itself despite slow or failed requests and a

@@ -82,6 +82,12 @@ as_ann -f "$URL/audits/$id/findings" >findings.csv
 pair_bytes=$((2 * $(wc -c <narrow.csv)))
 test $((pair_bytes + $(cat report.json findings.csv | wc -c))) -le $((pair_bytes * 122 / 10))
 
+# The longest hang, on both sides.
+yes 1,0,a | head -n 250000 >hung.csv
+id=$(upload hung.csv hung.csv | id_of)
+wait_for_audit "$id"
+expect "$(as_ann "$URL/audits/$id")" '{"side":"receiver","since":0,"cycles":250000}]'
+
 # The widest payload arrives with all of its 67 million bits wrong, and its summary stays small.
 widest() { printf 1,1,; head -c 16777212 /dev/zero | tr '\0' "$1"; }
 widest a >wide_sender.csv
