@@ -1,10 +1,7 @@
 # Notes
 
 ## Open questions about the spec
-- May `make_room` delete an audit that's still queued? The ticket says "oldest upload first", and all
-  of its cases have audits that are done. Rule 5 says that an accepted upload gets its audit, so a
-  queued one is passed over. The price is that a burst which fills the quota with queued audits gets
-  403 until one of them ends.
+None.
 
 ## Rules that must always hold
 1. A beat is listed exactly when valid and ready were both high on one cycle, and it's listed once.
@@ -27,8 +24,10 @@
    what differs.
 10. The findings file has every finding once, and nothing else.
 11. Causes never change a match, a status, an existing count or whether an audit is clean.
-12. An upload deletes nothing unless I asked it to, and never touches another engineer's audits.
-13. An upload that makes room stops deleting as soon as it fits, and tells me what it deleted.
+12. An upload deletes nothing unless I asked it to, and never touches another engineer's audits. It
+    never deletes a queued audit, even though a burst may then get 403.
+13. An upload that makes room stops deleting as soon as it fits, and tells me what it deleted. It does
+    so only in its own answer, so if that's lost, I'm not told again.
 14. An audit tells me whenever a trace ends with a beat still waiting, and never otherwise. Only
     those that finished before there was `waiting` don't.
 15. A first finding that has a diff shows digits that differ. Only in an audit that finished before
