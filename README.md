@@ -214,7 +214,11 @@ For any two traces, once they've been read:
   All are in the report, and none is repeated. A side shows them all, or its earliest ten.
 
 In those last two, only a finding's side, cycle and fault are proved. The cause, payloads, other
-cycle and diff that it shows are only tested.
+cycle and diff that it shows are only tested, as is `highest_bit`.
+
+For the step that cuts a first finding to 32 digits:
+- If its payloads differ at the place of its diff's first digit, the digits that it shows of them
+  differ too. It's only tested that this step is given such a finding, and which places it shows.
 
 The proofs don't show that an audit ends in time or without a panic, and they stop before its report
 becomes JSON, CSV or a page.
@@ -249,14 +253,15 @@ both traces. Storing them and reading them back are only tested.
 - No change touches more than one audit, apart from ended ones that an upload deletes. So other
   writers never wait for a whole backlog's pieces to be removed.
 
-**Only tested:** storing traces, and splitting them into cycles and fields; writing reports, and the
-page's HTML; that an accepted upload is audited despite crashes and disk faults; turns between
-engineers; quotas, how large a report and a findings file can be, and that a deleted audit gives all
-of its share back; events; and that no route shows one engineer another's data. The four steps that
-give causes, the counts of causes, the bad bits and the findings file are compared with slow, plain
-models on random traces. test/old_data.sh and test/before_waiting.sh open data that earlier versions
-wrote. Making room is compared with a plain list on random uploads, and tried in bursts and under
-crashes and disk faults. test/most_audits.sh has one upload delete 10,000 audits.
+**Only tested:** reading an upload's fields, and refusing a trace with no cycles; storing traces,
+and splitting them into cycles and fields; writing reports, and the page's HTML and links; that an
+accepted upload is audited despite crashes and disk faults; turns between engineers; quotas, how
+large a report and a findings file can be, and that a deleted audit gives all of its share back;
+events; and that no route shows one engineer another's data. The four steps that give causes, the
+counts of causes, the bad bits and the findings file are compared with slow, plain models on random
+traces. test/old_data.sh and test/before_waiting.sh open data that earlier versions wrote. Making
+room is compared with a plain list on random uploads, and tried in bursts and under crashes and disk
+faults. test/most_audits.sh has one upload delete 10,000 audits.
 
 The page's script, src/dashboard.js, is tested by test/page.sh, against the built server: its forms,
 that one doesn't cut off another, that the list updates itself despite slow or failed requests and a

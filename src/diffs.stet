@@ -24,7 +24,7 @@ spec fn is_mark(mark: u8, a: u8, b: u8) -> Bool {
   }
 }
 
-spec fn padded(digits: [u8], place: Int) -> u8 {
+pub spec fn padded(digits: [u8], place: Int) -> u8 {
   if 0 <= place < digits.size { digits[digits.size - 1 - place] } else { '0' }
 }
 
@@ -35,6 +35,11 @@ pub spec fn is_diff(diff: [u8], a: [u8], b: [u8]) -> Bool {
   (every place: Size {
     is_mark(padded(diff, place), padded(a, place), padded(b, place))
   }) and (diff.size <= 1 or padded(a, diff.size - 1) != padded(b, diff.size - 1))
+}
+
+// Whether the payloads differ at the place of the diff's first digit.
+pub spec fn marks_a_difference(diff: [u8], a: [u8], b: [u8]) -> Bool {
+  padded(a, diff.size - 1) != padded(b, diff.size - 1)
 }
 
 // Returns the payloads' exclusive or, in hex without leading zeros. It has an `x` wherever they

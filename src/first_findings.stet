@@ -86,9 +86,26 @@ fn first_ten(side: Side, beats: Matching, flags: Flags) -> List<Finding> {
     .map(place => shortened(finding_at(place, side, beats, flags)))
 }
 
+// Whether the payloads differ in one of the 32 places that they show. They end with the three bytes
+// of a `…` just when there's a highest bit.
+spec fn shows_a_difference(it: Finding) -> Bool {
+  tail = if it.highest_bit is none { 0 } else { 3 }
+  it.payload is some(a) and it.other_payload is some(b) and any place in 0..32 {
+    diffs.padded(a, tail + place) != diffs.padded(b, tail + place)
+  }
+}
+
 // Shows the same places of both payloads and of their diff. They're the lowest ones that still have
 // the diff's first digit.
 fn shortened(whole: Finding) -> Finding {
+  // However wide they are, payloads that differ are never shown as the same.
+  claim if whole.payload is some(a)
+      and whole.other_payload is some(b)
+      and whole.diff is some(marks)
+      and diffs.marks_a_difference(marks, a, b) {
+    shows_a_difference(result)
+  }
+
   diff = whole.diff else ""
   lowest = max(diff.size - max_shown_digits, 0)
   Finding {
@@ -102,6 +119,11 @@ fn shortened(whole: Finding) -> Finding {
 
 // The digits from place `lowest` up, with `…` at each end where any are left out.
 fn excerpt(digits: Str, lowest: Size) -> Text {
+  spec tail = if lowest == 0 { 0 } else { 3 }
+  claim every place in 0..32 {
+    diffs.padded(result, tail + place) == diffs.padded(digits, lowest + place)
+  }
+
   if lowest == 0 and digits.size <= max_shown_digits { return digits }
 
   end = lowest + max_shown_digits
