@@ -78,6 +78,7 @@ fn first_ten(side: Side, beats: Matching, flags: Flags) -> List<Finding> {
     }
   } by {
     if is_found(side, cycle, fault, beats, flags) {
+      // The list is complete by index, and this asks for a finding by its cycle.
       none_is_missed(places, side, cycle, fault, beats, flags)
     }
   }

@@ -199,7 +199,11 @@ inline fn next_word(flat: u64, mask: u64, carry: u8) -> (u64, u8) {
 
   // The sum's bits are those that a carry would give as it ran along them one at a time.
   spec carried_in = sum ^ flat ^ matches
+
+  // A bit is carried into just when the one below it carries out.
   prove every bit in 1..64 { has_bit(carried_in, bit) == has_bit(carried_out, bit - 1) } by bits
+
+  // It carries out if it's set in `flat`, and it matches or is carried into.
   prove every bit in 0..64 {
     has_bit(carried_out, bit)
       == (has_bit(flat, bit) and (has_bit(mask, bit) or has_bit(carried_in, bit)))
