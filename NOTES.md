@@ -26,8 +26,8 @@ None.
 11. Causes never change a match, a status, an existing count or whether an audit is clean.
 12. An upload deletes nothing unless I asked it to, and never touches another engineer's audits. It
     never deletes a queued audit, even though a burst may then get 403.
-13. An upload that makes room stops deleting as soon as it fits, and tells me what it deleted. It does
-    so only in its own answer, so if that's lost, I'm not told again.
+13. An upload that makes room stops deleting as soon as it fits, and tells me what it deleted. It
+    does so only in its own answer, so if that's lost, I'm not told again.
 14. An audit tells me whenever a trace ends with a beat still waiting, and never otherwise. Only
     those that finished before there was `waiting` don't.
 15. A first finding that has a diff shows digits that differ. Only in an audit that finished before
@@ -72,8 +72,8 @@ None.
   allowed. Such an audit is kept, and finishes if it was queued.
 - An audit's name may be empty, and has at most 200 bytes.
 - `name` and `make_room` are read alike whether or not their parts have a file name. Either gets 400
-  if it's sent twice, or isn't UTF-8 and isn't labeled as Latin-1. A part with an empty file name and
-  no bytes is what a browser sends when no file is chosen, and counts as not sent.
+  if it's sent twice, or isn't UTF-8 and isn't labeled as Latin-1. A part with an empty file name
+  and no bytes is what a browser sends when no file is chosen, and counts as not sent.
 - An upload with the same name and traces as one of the engineer's audits gets 200 and that audit,
   unless it failed. An `idempotency-key` header makes no difference to an upload.
 - An audit fails only if it panics, takes over two minutes of CPU time, or was run on a copy of the
@@ -94,8 +94,8 @@ None.
   quota, but one that has to make room is accepted, since it leaves no more than 10,000.
 - The page's box for making room is unticked whenever its form is fresh, as it is after an upload.
   The page says how many audits an upload deleted.
-- Every page of older audits links to "Newest audits", and says "No older audits." if it's empty. Only
-  the first page says "No audits yet."
+- Every page of older audits links to "Newest audits", and says "No older audits." if it's empty.
+  Only the first page says "No audits yet."
 - A deleted audit is gone at once, and so is all that it counted toward the quota, even if it was
   running. Its traces may stay in the store's files for a day.
 - A deleted account is gone at once, and its audits are then removed one at a time.

@@ -77,7 +77,7 @@ at once, so give the server 4 GB. If it runs short of memory, as it may when man
 sent at once, some uploads get 413, 500 or 503. It's safe to send them again.
 
 A trace needs at least one cycle, which may be idle. Otherwise the upload gets 400, which names that
-trace, or the sender's if it's both.
+trace, or the sender's if it's both. That's so even if an earlier version audited the same pair.
 
 What `0x` means is settled for each trace by itself. A trace is *prefixed* if every cycle's payload,
 idle or not, either is a lone `0` or begins with `0x` and has more after it. There `0x5` is 5, and

@@ -79,11 +79,7 @@ fn between_digits(a: u8, b: u8) -> u8 {
 
 // The highest bit that a diff marks. An `x` stands for all four of its bits.
 pub fn highest_bit(diff: Str) -> Int {
-  marked: Int = if diff[0] == 'x' {
-    15
-  } else {
-    diff[0].to_digit(16) else panic("a diff is in hex")
-  }
-
+  first = if diff[0] == 'x' { 'f' } else { diff[0] }
+  marked: Int = first.to_digit(16) else panic("a diff's other digits are hex")
   4 * (diff.size - 1) + marked.bit_width() - 1
 }
