@@ -6,16 +6,11 @@ import server/scenarios {
   TestClient, becomes_true, checkpoint, count_files_containing, day, kill, set_disk_fault, start,
   wait,
 }
-import ./clients { gets_done, path_of, sign_up, upload }
-import ./main
-
-fn with_server(scenario: fn()) { scenarios.run(main.main, scenario) }
+import ./clients { gets_done, path_of, sign_up, upload, with_quota, with_server }
 
 // The quota has room for one lossy pair and not a byte more, so another upload is only accepted if
 // nothing at all counts against it.
-fn with_room_for_one_pair(scenario: fn()) {
-  scenarios.run(main.main, settings: ["QUOTA_BYTES=18"], scenario)
-}
+fn with_room_for_one_pair(scenario: fn()) { with_quota(18, scenario) }
 
 // A lossy pair's report has this text, and no trace or row does.
 const report_text = `"status":"dropped"`

@@ -1,6 +1,17 @@
-// What the scenes use to play an engineer.
+// What the scenes use to run the server, and to play an engineer.
 import multipart
 import server/scenarios { Reply, TestClient, anonymous, as_user, becomes_true }
+import ./main
+
+// Two traces of one cycle.
+pub const one_beat = "1,1,a\n"
+pub const idle = "0,0,0\n"
+
+pub fn with_server(scenario: fn()) { scenarios.run(main.main, scenario) }
+
+pub fn with_quota(bytes: Int, scenario: fn()) {
+  scenarios.run(main.main, settings: ["QUOTA_BYTES={bytes}"], scenario)
+}
 
 pub fn sign_up(name: Str) -> TestClient { enter("/join", name) }
 
@@ -16,12 +27,21 @@ pub fn post_form(client: TestClient, parts: [multipart.Part]) -> Reply {
     .call_with_bytes("POST", "/audits", form.body)
 }
 
-pub fn upload(client: TestClient, name: Str, sender: Str, receiver: Str) -> Reply {
-  post_form(client, [
-    :field("name", name),
-    :file("sender", "tx.csv", "text/csv", sender),
-    :file("receiver", "rx.csv", "text/csv", receiver),
-  ])
+pub fn trace_parts(sender: Str, receiver: Str, label: Str = "text/csv") -> List<multipart.Part> {
+  [:file("sender", "tx.csv", label, sender), :file("receiver", "rx.csv", label, receiver)]
+}
+
+pub fn upload(
+  client: TestClient,
+  name: Str,
+  sender: Str,
+  receiver: Str,
+  make_room: Str? = none,
+) -> Reply {
+  var parts = trace_parts(sender, receiver)
+  parts.insert(0, :field("name", name))
+  if make_room is some(value) { parts.push(:field("make_room", value)) }
+  post_form(client, parts)
 }
 
 // Whether the audit at this path is done within a minute.

@@ -1,7 +1,6 @@
 // Scenes about an upload's text fields, whose parts some clients give a file name.
 import server/scenarios { Reply, TestClient }
-import ./clients { sign_up }
-import ./main
+import ./clients { sign_up, with_server }
 
 type Field = name | make_room
 
@@ -62,7 +61,7 @@ fn outcome(reply: Reply) -> (Int, Text?, Bool) {
 test "a file name makes no difference to any field, however it's labeled or repeated" (
   parts: DrawnParts,
 ) with scenarios {
-  scenarios.run(main.main, () => {
+  with_server(() => {
     as_fields = parts.map(it => DrawnPart { ..it, has_file_name: false })
     as_files = parts.map(it => DrawnPart { ..it, has_file_name: true })
     expected = outcome(send(sign_up("ann"), as_fields))
@@ -72,7 +71,7 @@ test "a file name makes no difference to any field, however it's labeled or repe
 }
 
 test "a name is read in the charset that its part is labeled with" with scenarios {
-  scenarios.run(main.main, () => {
+  with_server(() => {
     value = Value.bytes([0x63, 0x61, 0x66, 0xe9])
     name = DrawnPart { field: :name, label: :latin_1, value, has_file_name: each(false, true) }
     expect outcome(send(sign_up("ann"), [name])) == (202, "café", false)
@@ -80,7 +79,7 @@ test "a name is read in the charset that its part is labeled with" with scenario
 }
 
 test "a field that's sent twice is refused, whichever parts have a file name" with scenarios {
-  scenarios.run(main.main, () => {
+  with_server(() => {
     first = DrawnPart {
       field: each(Field.all),
       label: :missing,

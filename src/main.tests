@@ -8,12 +8,9 @@ import server/scenarios {
   stored_rows, wait,
 }
 import server/two_worlds
-import ./clients { gets_done, log_in, path_of, post_form, sign_up, upload }
-
-fn with_server(scenario: fn()) { scenarios.run(main, scenario) }
-
-const one_beat = "1,1,a\n"
-const idle = "0,0,0\n"
+import ./clients {
+  gets_done, idle, log_in, one_beat, path_of, post_form, sign_up, upload, with_quota, with_server,
+}
 
 test "an upload is stored, and survives a crash" with scenarios {
   with_server(() => {
@@ -123,7 +120,7 @@ test "an upload with another name, trace or engineer is a new audit" with scenar
 }
 
 test "a full quota refuses uploads, but never an accepted audit's report" with scenarios {
-  scenarios.run(main, settings: ["QUOTA_BYTES=12"], () => {
+  with_quota(12, () => {
     (ann, bo) = (sign_up("ann"), sign_up("bo"))
     expect upload(ann, "13 bytes", one_beat, "1,1,ab\n").status() == 403
 
@@ -138,7 +135,7 @@ test "a full quota refuses uploads, but never an accepted audit's report" with s
 }
 
 test "uploads that come together can't share the last of a quota" with scenarios {
-  scenarios.run(main, settings: ["QUOTA_BYTES=12"], () => {
+  with_quota(12, () => {
     ann = sign_up("ann")
     statuses = simulate(only: [], () => {
       tasks.map_index(3, i => upload(ann, "run {i}", one_beat, one_beat).status())

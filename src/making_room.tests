@@ -1,38 +1,26 @@
 // Scenes about uploads that make room for themselves.
 import json
-import multipart
 import tasks
 import server/scenarios {
   Reply, TestClient, becomes_true, count_files_containing, day, kill, set_disk_fault, start, wait,
 }
-import ./clients { gets_done, path_of, post_form, sign_up }
-import ./main
+import ./clients {
+  gets_done, one_beat, path_of, post_form, sign_up, trace_parts, upload, with_quota,
+}
 
 const quota = 350_000
 
 // What a clean pair's report and findings file add to it.
 const result_bytes = 569
 
-const one_beat = "1,1,a\n"
-
 // A clean pair of this many bytes in all, which is padded with a comment of its own.
 fn pair(name: Str, bytes: Int) -> (Text, Text) {
   ("#{name}".pad_end(bytes - 2 * one_beat.size - 1, '.') + "\n" + one_beat, one_beat)
 }
 
-fn send_traces(client: TestClient, name: Str, make_room: Str?, traces: (Text, Text)) -> Reply {
-  var parts: List<multipart.Part> = [
-    :field("name", name),
-    :file("sender", "tx.csv", "text/csv", traces.0),
-    :file("receiver", "rx.csv", "text/csv", traces.1),
-  ]
-
-  if make_room is some(value) { parts.push(:field("make_room", value)) }
-  post_form(client, parts)
-}
-
 fn send(client: TestClient, name: Str, make_room: Str?, bytes: Int = 100_000) -> Reply {
-  send_traces(client, name, make_room, pair(name, bytes))
+  (sender, receiver) = pair(name, bytes)
+  upload(client, name, sender, receiver, make_room)
 }
 
 // Returns the id of a new audit, once it's done.
@@ -56,13 +44,9 @@ fn is_over_quota(reply: Reply) -> Bool {
   reply.status() == 403 and reply.text_at("error") == "over_quota" and not has_deleted_field(reply)
 }
 
-fn with_server(scenario: fn()) {
-  scenarios.run(main.main, settings: ["QUOTA_BYTES={quota}"], scenario)
-}
-
 // The scenario is given Ann, and the ids of her audits A, B and C, which are done.
 fn with_three_audits(scenario: fn(TestClient, [Text])) {
-  with_server(() => {
+  with_quota(quota, () => {
     ann = sign_up("ann")
     scenario(ann, [add_done(ann, "A"), add_done(ann, "B"), add_done(ann, "C")])
   })
@@ -110,12 +94,10 @@ test "an upload makes room by deleting the oldest audit, and says so" with scena
 // Sends D as a client does that gives every part a file name.
 fn send_as_files(client: TestClient, name: [u8], make_room: Str) -> Reply {
   (sender, receiver) = pair("D", 100_000)
-  post_form(client, [
-    :file("sender", "sender", "", sender),
-    :file("receiver", "receiver", "", receiver),
-    :file("name", "name", "", name),
-    :file("make_room", "make_room", "", make_room),
-  ])
+  var parts = trace_parts(sender, receiver, label: "")
+  parts.push(:file("name", "name", "", name))
+  parts.push(:file("make_room", "make_room", "", make_room))
+  post_form(client, parts)
 }
 
 test "an upload is named and makes room though every part has a file name" with scenarios {
@@ -129,7 +111,8 @@ test "an upload is named and makes room though every part has a file name" with 
     expect reply.status() == 202 and reply.text_at("name") == "nightly"
     expect deleted_by(reply) == [ids[0]]
 
-    again = send_traces(ann, "nightly", "true", pair("D", 100_000))
+    (sender, receiver) = pair("D", 100_000)
+    again = upload(ann, "nightly", sender, receiver, make_room: "true")
     expect again.status() == 200 and path_of(again) == path_of(reply)
   })
 }
@@ -156,7 +139,7 @@ test "an upload that's refused or repeated deletes nothing" with scenarios {
   with_three_audits((ann, ids) => {
     expect is_over_quota(send(ann, "D", "true", 350_001))
 
-    bad_line = send_traces(ann, "D", "true", (pair("D", 100_000).0, "1,1,g\n"))
+    bad_line = upload(ann, "D", pair("D", 100_000).0, "1,1,g\n", make_room: "true")
     expect bad_line.status() == 400 and not has_deleted_field(bad_line)
 
     again = send(ann, "A", "true")
@@ -168,20 +151,20 @@ test "an upload that's refused or repeated deletes nothing" with scenarios {
 test "a trace with no cycles is refused by name, and deletes nothing" with scenarios {
   with_three_audits((ann, _) => {
     asks = each(none, some("true"))
-    no_bytes = send_traces(ann, "D", asks, ("", ""))
+    no_bytes = upload(ann, "D", "", "", asks)
     expect no_bytes.status() == 400
     expect no_bytes.text_at("message") == "the sender trace has no cycles"
 
     // The long comment would have needed room.
     for comment in ["# crashed", "#".repeat(100_000)] {
-      reply = send_traces(ann, "D", asks, (one_beat, "valid,ready,payload\n{comment}\n"))
+      reply = upload(ann, "D", one_beat, "valid,ready,payload\n{comment}\n", asks)
       expect reply.status() == 400
       expect reply.text_at("message") == "the receiver trace has no cycles"
     }
 
     expect listed(ann) == "C B A"
 
-    idle = send_traces(ann, "idle", asks, ("0,0,0", "0,0,0"))
+    idle = upload(ann, "idle", "0,0,0", "0,0,0", asks)
     expect idle.status() == 202 and gets_done(ann, path_of(idle))
     expect ann.get(path_of(idle)).json_at("summary.is_clean") == "true"
   })
@@ -189,7 +172,7 @@ test "a trace with no cycles is refused by name, and deletes nothing" with scena
 
 test "making room leaves another engineer's older audit alone, and outlasts a restart"
     with scenarios {
-  with_server(() => {
+  with_quota(quota, () => {
     (ann, bob) = (sign_up("ann"), sign_up("bob"))
     bobs = "/audits/{add_done(bob, "older")}"
     before = bob.get(bobs).body
@@ -308,7 +291,7 @@ fn upload_to_both(
 test "the server agrees with a plain list of each engineer's audits" (actions: Actions)
     with scenarios {
   set_time_limit(120s)
-  scenarios.run(main.main, settings: ["QUOTA_BYTES={small_quota}"], () => {
+  with_quota(small_quota, () => {
     clients = [sign_up("ann"), sign_up("bob")]
     var models = [List<ModelAudit>(), List<ModelAudit>()]
     for action in actions {

@@ -3,10 +3,7 @@
 import codec
 import sha256
 import server/scenarios { TestClient, anonymous, set_disk_fault }
-import ./clients { gets_done, path_of, sign_up, upload }
-import ./main
-
-fn with_server(scenario: fn()) { scenarios.run(main.main, scenario) }
+import ./clients { gets_done, path_of, sign_up, upload, with_server }
 
 test "a visitor gets the login form, and an engineer gets the upload form" with scenarios {
   with_server(() => {
