@@ -1,4 +1,5 @@
 // What the scenes use to run the server, and to play an engineer.
+import json
 import multipart
 import server/scenarios { Reply, TestClient, anonymous, as_user, becomes_true }
 import ./main
@@ -50,3 +51,11 @@ pub fn gets_done(client: TestClient, path: Str) -> Bool {
 }
 
 pub fn path_of(uploaded: Reply) -> Text { "/audits/{uploaded.text_at("id")}" }
+
+// The names of a client's audits, newest first.
+pub fn listed(client: TestClient) -> Text {
+  audits = json.parse(client.get("/audits").body)
+  audits.at("audits").items().map(audit => audit.at("name").text()).join(" ")
+}
+
+pub fn deleted_by(reply: Reply) -> List<Text> { json.decode<List<Text>>(reply.json_at("deleted")) }

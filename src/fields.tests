@@ -1,6 +1,9 @@
 // Scenes about an upload's text fields, whose parts some clients give a file name.
 import server/scenarios { Reply, TestClient }
-import ./clients { sign_up, with_server }
+import ./clients {
+  deleted_by, listed, path_of, post_form, sign_up, trace_parts, upload, with_server,
+}
+import ./full_storage { pair, with_three_audits }
 
 type Field = name | make_room
 
@@ -89,5 +92,31 @@ test "a field that's sent twice is refused, whichever parts have a file name" wi
 
     second = DrawnPart { ..first, has_file_name: each(false, true) }
     expect send(sign_up("ann"), [first, second]).status() == 400
+  })
+}
+
+// Sends D as a client does that gives every part a file name.
+fn send_as_files(client: TestClient, name: [u8], make_room: Str) -> Reply {
+  (sender, receiver) = pair("D", 100_000)
+  var parts = trace_parts(sender, receiver, label: "")
+  parts.push(:file("name", "name", "", name))
+  parts.push(:file("make_room", "make_room", "", make_room))
+  post_form(client, parts)
+}
+
+test "an upload is named and makes room though every part has a file name" with scenarios {
+  with_three_audits((ann, ids) => {
+    expect send_as_files(ann, "nightly", "yes").status() == 400
+    expect send_as_files(ann, "n".repeat(201), "true").status() == 400
+    expect send_as_files(ann, [0xff], "true").status() == 400
+    expect listed(ann) == "C B A"
+
+    reply = send_as_files(ann, "nightly", "true")
+    expect reply.status() == 202 and reply.text_at("name") == "nightly"
+    expect deleted_by(reply) == [ids[0]]
+
+    (sender, receiver) = pair("D", 100_000)
+    again = upload(ann, "nightly", sender, receiver, make_room: "true")
+    expect again.status() == 200 and path_of(again) == path_of(reply)
   })
 }

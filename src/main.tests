@@ -9,8 +9,10 @@ import server/scenarios {
 }
 import server/two_worlds
 import ./clients {
-  gets_done, idle, log_in, one_beat, path_of, post_form, sign_up, upload, with_quota, with_server,
+  gets_done, idle, listed, log_in, one_beat, path_of, post_form, sign_up, upload, with_quota,
+  with_server,
 }
+import ./full_storage { with_three_audits }
 
 test "an upload is stored, and survives a crash" with scenarios {
   with_server(() => {
@@ -255,6 +257,28 @@ test "a trace that can't be read is refused, with its side and line" with scenar
     expect reply.status() == 400
     expect reply.text_at("message") == "line 2 of the receiver trace: the payload must be in hex"
     expect ann.get("/audits").int_at("audits.size") == 0
+  })
+}
+
+test "a trace with no cycles is refused by name, and deletes nothing" with scenarios {
+  with_three_audits((ann, _) => {
+    asks = each(none, some("true"))
+    no_bytes = upload(ann, "D", "", "", asks)
+    expect no_bytes.status() == 400
+    expect no_bytes.text_at("message") == "the sender trace has no cycles"
+
+    // The long comment would have needed room.
+    for comment in ["# crashed", "#".repeat(100_000)] {
+      reply = upload(ann, "D", one_beat, "valid,ready,payload\n{comment}\n", asks)
+      expect reply.status() == 400
+      expect reply.text_at("message") == "the receiver trace has no cycles"
+    }
+
+    expect listed(ann) == "C B A"
+
+    accepted = upload(ann, "idle", "0,0,0", "0,0,0", asks)
+    expect accepted.status() == 202 and gets_done(ann, path_of(accepted))
+    expect ann.get(path_of(accepted)).json_at("summary.is_clean") == "true"
   })
 }
 

@@ -1,58 +1,21 @@
 // Scenes about uploads that make room for themselves.
-import json
 import tasks
 import server/scenarios {
   Reply, TestClient, becomes_true, count_files_containing, day, kill, set_disk_fault, start, wait,
 }
-import ./clients {
-  gets_done, one_beat, path_of, post_form, sign_up, trace_parts, upload, with_quota,
-}
-
-const quota = 350_000
+import ./clients { deleted_by, gets_done, listed, path_of, sign_up, upload, with_quota }
+import ./full_storage { add_done, pair, quota, send, with_three_audits }
 
 // What a clean pair's report and findings file add to it.
 const result_bytes = 569
 
-// A clean pair of this many bytes in all, which is padded with a comment of its own.
-fn pair(name: Str, bytes: Int) -> (Text, Text) {
-  ("#{name}".pad_end(bytes - 2 * one_beat.size - 1, '.') + "\n" + one_beat, one_beat)
-}
-
-fn send(client: TestClient, name: Str, make_room: Str?, bytes: Int = 100_000) -> Reply {
-  (sender, receiver) = pair(name, bytes)
-  upload(client, name, sender, receiver, make_room)
-}
-
-// Returns the id of a new audit, once it's done.
-fn add_done(client: TestClient, name: Str) -> Text {
-  reply = send(client, name, none)
-  expect reply.status() == 202 and gets_done(client, path_of(reply))
-  reply.text_at("id")
-}
-
-// The names of a client's audits, newest first.
-fn listed(client: TestClient) -> Text {
-  audits = json.parse(client.get("/audits").body)
-  audits.at("audits").items().map(audit => audit.at("name").text()).join(" ")
-}
-
-fn deleted_by(reply: Reply) -> List<Text> { json.decode<List<Text>>(reply.json_at("deleted")) }
+const files = ["sender", "receiver", "report", "findings"]
 
 fn has_deleted_field(reply: Reply) -> Bool { reply.body.contains(`"deleted"`) }
 
 fn is_over_quota(reply: Reply) -> Bool {
   reply.status() == 403 and reply.text_at("error") == "over_quota" and not has_deleted_field(reply)
 }
-
-// The scenario is given Ann, and the ids of her audits A, B and C, which are done.
-fn with_three_audits(scenario: fn(TestClient, [Text])) {
-  with_quota(quota, () => {
-    ann = sign_up("ann")
-    scenario(ann, [add_done(ann, "A"), add_done(ann, "B"), add_done(ann, "C")])
-  })
-}
-
-const files = ["sender", "receiver", "report", "findings"]
 
 test "an upload that doesn't ask to make room deletes nothing" with scenarios {
   with_three_audits((ann, _) => {
@@ -91,32 +54,6 @@ test "an upload makes room by deleting the oldest audit, and says so" with scena
   })
 }
 
-// Sends D as a client does that gives every part a file name.
-fn send_as_files(client: TestClient, name: [u8], make_room: Str) -> Reply {
-  (sender, receiver) = pair("D", 100_000)
-  var parts = trace_parts(sender, receiver, label: "")
-  parts.push(:file("name", "name", "", name))
-  parts.push(:file("make_room", "make_room", "", make_room))
-  post_form(client, parts)
-}
-
-test "an upload is named and makes room though every part has a file name" with scenarios {
-  with_three_audits((ann, ids) => {
-    expect send_as_files(ann, "nightly", "yes").status() == 400
-    expect send_as_files(ann, "n".repeat(201), "true").status() == 400
-    expect send_as_files(ann, [0xff], "true").status() == 400
-    expect listed(ann) == "C B A"
-
-    reply = send_as_files(ann, "nightly", "true")
-    expect reply.status() == 202 and reply.text_at("name") == "nightly"
-    expect deleted_by(reply) == [ids[0]]
-
-    (sender, receiver) = pair("D", 100_000)
-    again = upload(ann, "nightly", sender, receiver, make_room: "true")
-    expect again.status() == 200 and path_of(again) == path_of(reply)
-  })
-}
-
 test "an upload stops deleting as soon as it fits, to the byte" with scenarios {
   (bytes, count, left) = each(
     (48_293, 0, "D C B A"),
@@ -145,28 +82,6 @@ test "an upload that's refused or repeated deletes nothing" with scenarios {
     again = send(ann, "A", "true")
     expect again.status() == 200 and again.text_at("id") == ids[0] and deleted_by(again).is_empty()
     expect listed(ann) == "C B A"
-  })
-}
-
-test "a trace with no cycles is refused by name, and deletes nothing" with scenarios {
-  with_three_audits((ann, _) => {
-    asks = each(none, some("true"))
-    no_bytes = upload(ann, "D", "", "", asks)
-    expect no_bytes.status() == 400
-    expect no_bytes.text_at("message") == "the sender trace has no cycles"
-
-    // The long comment would have needed room.
-    for comment in ["# crashed", "#".repeat(100_000)] {
-      reply = upload(ann, "D", one_beat, "valid,ready,payload\n{comment}\n", asks)
-      expect reply.status() == 400
-      expect reply.text_at("message") == "the receiver trace has no cycles"
-    }
-
-    expect listed(ann) == "C B A"
-
-    idle = upload(ann, "idle", "0,0,0", "0,0,0", asks)
-    expect idle.status() == 202 and gets_done(ann, path_of(idle))
-    expect ann.get(path_of(idle)).json_at("summary.is_clean") == "true"
   })
 }
 
