@@ -259,7 +259,7 @@ accepted upload is audited despite crashes and disk faults; turns between engine
 large a report and a findings file can be, and that a deleted audit gives all of its share back;
 events; and that no route shows one engineer another's data. The four steps that give causes, the
 counts of causes, the bad bits and the findings file are compared with slow, plain models on random
-traces. test/old_data.sh and test/before_waiting.sh open data that earlier versions wrote. Making
+traces. test/before_causes.sh and test/before_waiting.sh open data that earlier versions wrote. Making
 room is compared with a plain list on random uploads, and tried in bursts and under crashes and disk
 faults. test/most_audits.sh has one upload delete 10,000 audits.
 

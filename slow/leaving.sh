@@ -3,17 +3,15 @@
 # uploading. It takes 3 GB of disk and every core, so the gate doesn't run it. Run it from an empty
 # folder, with the built program's path in PROGRAM and a free port in PORT.
 set -e
-url=http://127.0.0.1:$PORT
+URL=http://127.0.0.1:$PORT
+. "$(dirname "$0")/../test/helpers.sh"
 
 # The reports that finish meanwhile need room too.
-QUOTA_BYTES=4000000000 "$PROGRAM" >server.log 2>&1 &
-server=$!
-trap 'kill "$server"' EXIT
-curl -fs --retry 30 --retry-delay 1 --retry-connrefused "$url/healthz" >/dev/null
+start QUOTA_BYTES=4000000000
 
 as() { name=$1; shift; curl -fsS -o /dev/null -b "$name" "$@"; }
 for name in ann bob; do
-  as "$name" -c "$name" "$url/join" -d "name=$name&password=a+long+password"
+  as "$name" -c "$name" "$URL/join" -d "name=$name&password=a+long+password"
 done
 
 # The sides have the same payloads in opposite orders, which takes the longest to audit.
@@ -25,15 +23,15 @@ awk 'BEGIN {
 }'
 
 for run in $(seq 30); do
-  as ann "$url/audits" -F "name=$run" -F sender=@sender.csv -F receiver=@receiver.csv
+  as ann "$URL/audits" -F "name=$run" -F sender=@sender.csv -F receiver=@receiver.csv
 done
 
-as ann -X DELETE "$url/me"
+as ann -X DELETE "$URL/me"
 
 # Bob's files are all small, so any large one is Ann's.
 echo 1,1,a >small.csv
 for run in $(seq 600); do
-  as bob "$url/audits" -F "name=$run" -F sender=@small.csv -F receiver=@small.csv \
+  as bob "$URL/audits" -F "name=$run" -F sender=@small.csv -F receiver=@small.csv \
     -w '%{time_total}\n' >>waits
   left=$(find data/blobs -type f -size +1000k | wc -l)
   if [ "$left" = 0 ]; then break; fi

@@ -2,15 +2,8 @@
 # Has the pair that's slowest to save make room by deleting the most audits that an engineer may
 # have, each with a full summary. It's all one change, which has to fit an upload's limits.
 set -e
+. "$(dirname "$0")/helpers.sh"
 
-start() {
-  QUOTA_BYTES=$1 "$PROGRAM" >>server.log 2>&1 &
-  server=$!
-  curl -fs --retry 30 --retry-delay 1 --retry-connrefused "$URL/healthz" >/dev/null
-}
-
-stop() { kill "$server"; wait "$server"; }
-as_ann() { curl -sS -b cookies -c cookies "$@"; }
 ids_in() { grep -oE '"[0-9a-f]{32}"' "$@"; }
 
 # Prints the status of an upload that may make room, and leaves its answer in reply.json.
@@ -19,9 +12,8 @@ make_room() {
     -o reply.json -w '%{http_code}'
 }
 
-trap 'kill "$server" 2>/dev/null || true' EXIT
-start $((1 << 30))
-as_ann -f "$URL/join" -d 'name=ann&password=a+long+password' >/dev/null
+start QUOTA_BYTES=$((1 << 30))
+sign_up
 
 printf '1,1,a%031d\n' $(seq 10) >sender.csv
 printf '1,1,b%031d\n' $(seq 10) >receiver.csv
@@ -33,20 +25,18 @@ seq 10000 | awk -v url="$URL/audits" -v session="$(awk 'NF == 7 { print $6 "=" $
 curl --no-progress-meter --parallel --parallel-max 8 -K uploads | ids_in | LC_ALL=C sort >oldest_first
 test "$(wc -l <oldest_first)" -eq 10000
 
-for _ in $(seq 240); do
-  case $(as_ann "$URL/audits?limit=200") in *'"status":"queued"'*) sleep 0.5 ;; *) break ;; esac
-done
+wait_while_queued "/audits?limit=200" 120
 
 # This pair fits the quota, so it deletes nothing, and is one audit too many.
 test "$(make_room sender.csv receiver.csv)" = 409
 
 { printf 0,0,0; head -c 16777211 /dev/zero | tr '\0' '\n'; } >blank.csv
 stop
-start $(((32 << 20) - 1))
+start QUOTA_BYTES=$(((32 << 20) - 1))
 test "$(make_room blank.csv blank.csv)" = 403
 
 stop
-start $((32 << 20))
+start QUOTA_BYTES=$((32 << 20))
 test "$(make_room blank.csv blank.csv)" = 202
 sed 's/.*"deleted"://' reply.json | ids_in | cmp - oldest_first
 test "$(as_ann -f "$URL/audits" | grep -o '"id"' | wc -l)" -eq 1

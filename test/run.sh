@@ -1,33 +1,14 @@
 #!/bin/sh
 # Runs the largest pair through the built server, for what a simulation can't show: real sockets and
-# files, time and memory. It starts in an empty folder, with the program's path in PROGRAM, a free
-# port in PORT, and its address in URL.
+# files, time and memory.
 set -e
+. "$(dirname "$0")/helpers.sh"
 
-start() {
-  "$PROGRAM" >>server.log 2>&1 &
-  server=$!
-  curl -fs --retry 30 --retry-delay 1 --retry-connrefused "$URL/healthz" >/dev/null
-}
-
-as_ann() { curl -sS -b cookies -c cookies "$@"; }
 upload() { as_ann "$URL/audits" -F "sender=@$1" -F "receiver=@$2"; }
 id_of() { sed 's/.*"id":"\([^"]*\)".*/\1/'; }
 
-wait_for_audit() {
-  for _ in $(seq 240); do
-    case $(as_ann "$URL/audits/$1") in *'"status":"queued"'*) sleep 0.5 ;; *) break ;; esac
-  done
-}
-
-# Fails unless the text in $1 contains $2.
-expect() {
-  case "$1" in *"$2"*) ;; *) echo "expected $2 in $1" >&2; exit 1 ;; esac
-}
-
-trap 'kill "$server" 2>/dev/null || true' EXIT
 start
-as_ann -f "$URL/join" -d 'name=ann&password=a+long+password' >/dev/null
+sign_up
 
 # Each trace has 250,000 beats, in just under 16 MiB. Of every ten, one is lost and one is repeated.
 awk 'BEGIN {
@@ -45,7 +26,7 @@ id=$(upload sender.csv receiver.csv | id_of)
 kill -9 "$server"
 wait "$server" 2>/dev/null || true
 start
-wait_for_audit "$id"
+wait_while_queued "/audits/$id" 120
 
 expect "$(as_ann "$URL/audits/$id")" '"matched":225000,"dropped":25000,"duplicated":25000'
 as_ann -f "$URL/audits/$id/report" >report.json
@@ -65,7 +46,7 @@ awk 'BEGIN {
 }'
 
 id=$(upload narrow_sender.csv narrow_receiver.csv | id_of)
-wait_for_audit "$id"
+wait_while_queued "/audits/$id" 120
 expect "$(as_ann "$URL/audits/$id")" '"corrupted":250000'
 as_ann -f "$URL/audits/$id/report" >report.json
 as_ann -f "$URL/audits/$id/findings" >findings.csv
@@ -76,7 +57,7 @@ test $((pair_bytes + $(cat report.json findings.csv | wc -c))) -le $((pair_bytes
 # Where they all match, a pair still takes only 12.2 times its size.
 yes 1,1,a | head -n 250000 >narrow.csv
 id=$(upload narrow.csv narrow.csv | id_of)
-wait_for_audit "$id"
+wait_while_queued "/audits/$id" 120
 as_ann -f "$URL/audits/$id/report" >report.json
 as_ann -f "$URL/audits/$id/findings" >findings.csv
 pair_bytes=$((2 * $(wc -c <narrow.csv)))
@@ -85,7 +66,7 @@ test $((pair_bytes + $(cat report.json findings.csv | wc -c))) -le $((pair_bytes
 # The longest hang, on both sides.
 yes 1,0,a | head -n 250000 >hung.csv
 id=$(upload hung.csv hung.csv | id_of)
-wait_for_audit "$id"
+wait_while_queued "/audits/$id" 120
 expect "$(as_ann "$URL/audits/$id")" '{"side":"receiver","since":0,"cycles":250000}]'
 
 # The widest payload arrives with all of its 67 million bits wrong, and its summary stays small.
@@ -93,7 +74,7 @@ widest() { printf 1,1,; head -c 16777212 /dev/zero | tr '\0' "$1"; }
 widest a >wide_sender.csv
 widest 5 >wide_receiver.csv
 id=$(upload wide_sender.csv wide_receiver.csv | id_of)
-wait_for_audit "$id"
+wait_while_queued "/audits/$id" 120
 audit=$(as_ann "$URL/audits/$id")
 expect "$audit" '"bad_bits":[{"bit":0,"rose":1,"fell":0,"unknown":0},{"bit":1,"rose":0,"fell":1,'
 expect "$audit" '"diff":"ffffffffffffffffffffffffffffffff…","highest_bit":67108847}'
@@ -122,5 +103,4 @@ for trace in comment.csv blank.csv; do
   expect "$(upload "$trace" "$trace")" '"queued"'
 done
 
-kill "$server"
-wait "$server"
+stop
