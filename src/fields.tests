@@ -35,24 +35,28 @@ type DrawnParts = List<DrawnPart> where it.size <= 3
 
 const boundary = "5d41402abc4b2a76"
 
-// multipart.encode can't label a field, or give it bytes that aren't UTF-8.
-fn send(client: TestClient, parts: [DrawnPart]) -> Reply {
-  start = "--{boundary}\r\ncontent-disposition: form-data"
-  var body = List<u8>()
-  for side in ["sender", "receiver"] {
-    body.extend("{start}; name={side}; filename=trace\r\n\r\n1,1,a\r\n")
-  }
+// multipart.encode can't label a field, give it bytes that aren't UTF-8, or leave a file name
+// empty.
+fn raw_part(field: Str, file_name: Str?, content: [u8], label: Label = :missing) -> List<u8> {
+  named: Text = if file_name is some(it) { "; filename={it}" } else { "" }
+  head = "--{boundary}\r\ncontent-disposition: form-data; name={field}{named}\r\n{label.header}\r\n"
+  concat([head, content, "\r\n"])
+}
 
-  for it in parts {
-    file_name = if it.has_file_name { "; filename=part" } else { "" }
-    body.extend("{start}; name={it.field.name}{file_name}\r\n{it.label.header}\r\n")
-    body.extend(it.value.content())
-    body.extend("\r\n")
-  }
+fn raw_trace(side: Str) -> List<u8> { raw_part(side, "trace", "1,1,a") }
 
-  body.extend("--{boundary}--\r\n")
+fn post_raw(client: TestClient, parts: [u8]) -> Reply {
   client.with_header("content-type", "multipart/form-data; boundary={boundary}")
-    .call_with_bytes("POST", "/audits", body)
+    .call_with_bytes("POST", "/audits", concat([parts, "--{boundary}--\r\n"]))
+}
+
+fn send(client: TestClient, parts: [DrawnPart]) -> Reply {
+  fields = parts.flat_map(it => {
+    file_name: Str? = if it.has_file_name { "part" } else { none }
+    raw_part(it.field.name, file_name, it.value.content(), it.label)
+  })
+
+  post_raw(client, raw_trace("sender") + raw_trace("receiver") + fields)
 }
 
 // What an answer shows of the two fields.
@@ -92,6 +96,23 @@ test "a field that's sent twice is refused, whichever parts have a file name" wi
 
     second = DrawnPart { ..first, has_file_name: each(false, true) }
     expect send(sign_up("ann"), [first, second]).status() == 400
+  })
+}
+
+// This is what a browser sends when no file is chosen.
+fn unchosen(field: Str) -> List<u8> { raw_part(field, `""`, "") }
+
+test "a part with an empty file name and no bytes counts as not sent" with scenarios {
+  with_server(() => {
+    ann = sign_up("ann")
+    traces = raw_trace("sender") + raw_trace("receiver")
+    reply = post_raw(ann, traces + unchosen("name") + unchosen("make_room"))
+    expect reply.status() == 202 and reply.text_at("name") == ""
+    expect not reply.body.contains("deleted")
+
+    half = post_raw(ann, unchosen("sender") + raw_trace("receiver"))
+    expect half.status() == 400 and half.text_at("message") == "the sender trace is missing"
+    expect post_raw(ann, traces + raw_part("make_room", "m", "")).status() == 400
   })
 }
 

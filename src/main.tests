@@ -85,6 +85,25 @@ test "an audit's findings are a download for its owner alone" with scenarios {
   })
 }
 
+test "each download is an attachment with its own name and type" with scenarios {
+  with_server(() => {
+    ann = sign_up("ann")
+    path = path_of(upload(ann, "", one_beat, one_beat))
+    expect gets_done(ann, path)
+    for (route, name, media_type) in [
+      ("sender", "sender.csv", "text/csv"),
+      ("receiver", "receiver.csv", "text/csv"),
+      ("report", "report.json", "application/json"),
+      ("findings", "findings.csv", "text/csv"),
+    ] {
+      file = ann.get("{path}/{route}")
+      expect file.header("content-disposition")
+        == "attachment; filename=\"{name}\"; filename*=UTF-8''{name}"
+      expect file.header("content-type") == media_type
+    }
+  })
+}
+
 test "a findings file counts toward the quota, to the byte" with scenarios {
   with_server(() => {
     ann = sign_up("ann")
@@ -118,6 +137,19 @@ test "an upload with another name, trace or engineer is a new audit" with scenar
     expect upload(ann, "a", idle, idle).status() == 202
     expect upload(ann, "a", one_beat, one_beat).status() == 202
     expect upload(bo, "a", one_beat, idle).status() == 202
+  })
+}
+
+test "an idempotency key makes no difference to an upload" with scenarios {
+  with_server(() => {
+    ann = sign_up("ann")
+    with_key = ann.with_header("idempotency-key", "k1")
+    (a, b) = (upload(with_key, "a", one_beat, one_beat), upload(with_key, "b", one_beat, one_beat))
+    expect a.status() == 202 and a.text_at("name") == "a"
+    expect b.status() == 202 and b.text_at("name") == "b"
+
+    again = upload(ann.with_header("idempotency-key", "k2"), "a", one_beat, one_beat)
+    expect again.status() == 200 and path_of(again) == path_of(a)
   })
 }
 
@@ -218,6 +250,20 @@ test "audits are listed in pages, newest first" with scenarios {
   })
 }
 
+test "a page has 50 audits, unless it's given a limit from 1 to 200" with scenarios {
+  with_server(() => {
+    ann = sign_up("ann")
+    for number in 0..51 {
+      expect upload(ann, "{number}", one_beat, one_beat).status() == 202
+    }
+
+    (usual, largest) = (ann.get("/audits"), ann.get("/audits?limit=200"))
+    expect usual.int_at("audits.size") == 50 and not usual.text_at("next").is_empty()
+    expect largest.int_at("audits.size") == 51 and largest.json_at("next") == "null"
+    for limit in [0, 201] { expect ann.get("/audits?limit={limit}").status() == 400 }
+  })
+}
+
 test "deleting an audit, or its owner's account, erases its traces" with scenarios {
   with_server(() => {
     ann = sign_up("ann")
@@ -247,6 +293,21 @@ test "an upload needs an engineer, both traces and a short name" with scenarios 
     half = post_form(ann, [:file("sender", "tx.csv", "text/csv", one_beat)])
     expect half.status() == 400 and half.text_at("message") == "the receiver trace is missing"
     expect ann.get("/audits").int_at("audits.size") == 0
+  })
+}
+
+test "an upload's faults are reported in order: name, make_room, sender, receiver" with scenarios {
+  with_server(() => {
+    ann = sign_up("ann")
+    for (name_bytes, make_room, sender, message) in [
+      (201, "yes", "", "name: is too long"),
+      (200, "yes", "", "make_room must be true or false"),
+      (200, "true", "", "the sender trace has no cycles"),
+      (200, "true", "0,0,0", "line 1 of the receiver trace: the payload must be in hex"),
+    ] {
+      reply = upload(ann, "n".repeat(name_bytes), sender, "1,1,g", make_room)
+      expect reply.status() == 400 and reply.text_at("message") == message
+    }
   })
 }
 

@@ -166,6 +166,25 @@ test "the list shows where wide payloads differ, and gives the highest bit" with
   })
 }
 
+test "a wide beat that's reordered shows its last 32 digits, and no diff" with scenarios {
+  with_server(() => {
+    ann = sign_up("ann")
+    (wide, cut) = ("5a".repeat(32), "…" + "5a".repeat(16))
+    path = path_of(upload(ann, "", "1,1,{wide}\n1,1,1\n1,1,2", "1,1,1\n1,1,2\n1,1,{wide}"))
+    expect gets_done(ann, path)
+
+    findings = [
+      `[{"side":"sender","cycle":0,"fault":"dropped","cause":"reordered","payload":"V",`,
+      `"other_cycle":2,"other_payload":"V"},`,
+      `{"side":"receiver","cycle":2,"fault":"duplicated","cause":"reordered","payload":"V",`,
+      `"other_cycle":0,"other_payload":"V"}]`,
+    ]
+    expect ann.get(path).json_at("summary.first_findings") == findings.join("").replace("V", cut)
+    expect shown_list(ann)
+      .contains("<li>sender cycle 0: {cut} arrived out of order, at receiver cycle 2</li>")
+  })
+}
+
 test "trailing beats may still have been on their way, but the audit isn't clean" with scenarios {
   with_server(() => {
     list = list_after_auditing("a b c", "a")

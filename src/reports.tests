@@ -179,6 +179,16 @@ test "an unknown digit after a prefix matches one in plain hex" {
   expect report.sent_payloads() == ["4", "x5"] and report.received_payloads() == ["4", "x5"]
 }
 
+// README.md warns that the first of these is clean.
+test "an x or a z matches itself, and nothing else" {
+  expect audit_of_beats("xx zz", "xx zz").summary.is_clean
+
+  summary = audit_of_beats("xx", "zz").summary
+  expect summary.causes == CauseCounts { ..no_causes, corrupted: 1 }
+  expect summary.first_findings.map(it => it.diff) == ["xx", "xx"]
+  expect summary.bad_bits == List.filled_by(8, bit => BadBit { bit, rose: 0, fell: 0, unknown: 1 })
+}
+
 // README.md warns of this: `b` arrived once, and one lost `c` and one repeated `c` would also do.
 test "where payloads repeat, the fewest faults are reported" {
   report = audit_of("1,1,c 1,1,c 1,1,c 1,1,b 1,1,c", "1,1,c 1,1,c 1,1,b 1,1,c 1,1,c")
