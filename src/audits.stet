@@ -12,13 +12,8 @@ import server/verbs { Verbs }
 import ./access { Viewer }
 import ./reports { Summary }
 import ./room { Share }
-import ./state { Audit, AuditKey, AuditName, State, database, max_name_bytes }
-import ./traces
-
-const max_trace_bytes = 16 << 20
-
-// Room for two traces, and for the rest of the form.
-const max_upload_bytes = 2 * max_trace_bytes + 65_536
+import ./state { Audit, AuditKey, State, database }
+import ./upload_form { UploadForm }
 
 // Saving a pair can't yield. It takes 50 ms for the largest ordinary pair, but a second for one
 // that's all line feeds, which the store's journal has to escape. This allows ten times that.
@@ -28,7 +23,12 @@ const max_upload_cpu = 10s
 pub data Quota { bytes: Int }
 
 pub fn add_routes(edit router: http.Router<Text>) {
-  upload_limits = http.Options { max_body: max_upload_bytes, time_limit: 10m, cpu: max_upload_cpu }
+  upload_limits = http.Options {
+    max_body: upload_form.max_bytes,
+    time_limit: 10m,
+    cpu: max_upload_cpu,
+  }
+
   router.with(upload_limits, group => group.write("POST /audits", upload))
 
   router.read("GET /audits", list)
@@ -63,70 +63,41 @@ fn view(id: Str, audit: Audit) -> AuditView {
   AuditView { id, name: audit.name, uploaded_at: audit.uploaded_at, status, summary }
 }
 
-// Only an upload that asked to make room is told what it deleted.
-data Uploaded is Json { audit: Flat<AuditView>, deleted: List<Text>? }
-
-fn upload(caller: SignedIn<Text>, request: Request, form: multipart.Form) -> Response {
-  given_name = text_in(request, form, "name") else ""
-  name = error.check_field("name", AuditName.of(given_name), "is too long")
-  may_delete = asks_to_make_room(request, form)
-  pair = [trace_in(request, form, "sender"), trace_in(request, form, "receiver")]
+fn upload(caller: SignedIn<Text>, request: Request, parts: multipart.Form) -> Response {
+  form = upload_form.read(request, parts)
+  pair = [form.sender, form.receiver]
   quota = settings.Given<Quota>.get()
   folder = database.upload_folder()
   attachments.create_many(caller, caller.id, folder, pair, database, (state, tx, files) => {
     viewer = access.writer_for(tx)
-    audit = Audit { name, uploaded_at: tx.now, sender: files[0], receiver: files[1] }
+    audit = Audit { name: form.name, uploaded_at: tx.now, sender: files[0], receiver: files[1] }
 
     // A client that got no reply can safely send its upload again.
     if state.audits.find(it => it.upload, audit.upload_key(tx.user_id)) is some(((_, id), _)) {
-      return http.json_of(200, uploaded(id, access.audit(state, viewer, id), may_delete, []))
+      return http.json_of(200, answer_to(form, id, access.audit(state, viewer, id), deleted: []))
     }
 
     // The new audit is queued, so it can't be deleted here. A failure takes it out again.
     id = tx.new_id()
     state.audits.insert(viewer.key(id), Private(tx.user_id, audit))
     excess = tx.files.bytes_used_by(tx.user_id) + pair.sum(trace => trace.size) - quota.bytes
-    deleted = make_room(edit state, viewer, excess, may_delete) else fail error.forbidden(
-      "Your storage is full. Delete some audits first.",
-      code: "over_quota",
-    )
+    deleted = make_room(edit state, viewer, excess, may_delete: form.asks_to_make_room)
+      else fail error.forbidden(
+        "Your storage is full. Delete some audits first.",
+        code: "over_quota",
+      )
 
-    state.add_inputs(viewer.key(id), pair[0], pair[1])
-    Accepted(uploaded(id, audit, may_delete, deleted)).respond()
+    state.add_inputs(viewer.key(id), form.sender, form.receiver)
+    Accepted(answer_to(form, id, audit, deleted)).respond()
   })
 }
 
-fn uploaded(id: Str, audit: Audit, may_delete: Bool, deleted: List<Text>) -> Uploaded {
-  Uploaded { audit: Flat(view(id, audit)), deleted: if may_delete { deleted } else { none } }
-}
+data Uploaded is Json { audit: Flat<AuditView>, deleted: List<Text>? = none }
 
-// Some clients give every part a file name, and multipart then leaves its bytes as they are. So
-// such a part is read again without one, by a field's rules for charsets.
-fn text_in(request: Request, form: multipart.Form, field: Literal) -> Text? {
-  value = form.fields.get(field)
-  file = form.file(field) else return value
-  if value is not none {
-    fail error.bad_request("{field}: it was sent more than once")
-  }
-
-  // Neither field may be longer than a name, and the largest part is too much to read again.
-  if file.content.size > max_name_bytes { fail error.bad_request("{field}: is too long") }
-
-  boundary = request.media_type_parameter("boundary") else panic("a form has a boundary")
-  unnamed = concat([
-    "--{boundary}\r\ncontent-disposition: form-data; name={field}\r\n",
-    "content-type: {file.header.client_content_type}\r\n\r\n",
-    file.content,
-    "\r\n--{boundary}--",
-  ])
-
-  multipart.read_with_files(request.header("content-type"), unnamed).fields.get(field)
-}
-
-fn asks_to_make_room(request: Request, form: multipart.Form) -> Bool {
-  value = text_in(request, form, "make_room") else "false"
-  if value is not ("true" | "false") { fail error.bad_request("make_room must be true or false") }
-  value == "true"
+// Only an upload that asked to make room is told what it deleted, even if that was nothing.
+fn answer_to(form: UploadForm, id: Str, audit: Audit, deleted: List<Text>) -> Uploaded {
+  answer = Uploaded { audit: Flat(view(id, audit)) }
+  if form.asks_to_make_room { Uploaded { ..answer, deleted } } else { answer }
 }
 
 // Frees `excess` bytes of the viewer's quota, and returns the ids of the audits that it deleted. If
@@ -171,25 +142,6 @@ fn shares_of(state: State, viewer: Viewer) -> List<Share> {
       access.read_audit(viewer, stored) else panic("an audit belongs to the engineer in its key")
     Share { id, bytes: audit.file_bytes(), is_queued: audit.status is :queued }
   })
-}
-
-// A trace that can't be read is refused now, while the engineer is still there to hear of it.
-fn trace_in(request: Request, form: multipart.Form, field: Literal) -> [u8] {
-  file = form.file(field) else fail error.bad_request("the {field} trace is missing")
-  if file.content.size > max_trace_bytes {
-    fail error.new(413, "the {field} trace is over {max_trace_bytes} bytes")
-  }
-
-  request.compute(() => {
-    cycles = traces.parse(file.content) catch line {
-      fail error.bad_request("line {line.number} of the {field} trace: {line.problem.reason}")
-    }
-
-    // This isn't left to `parse`, since a worker may have an empty trace from an earlier version.
-    if cycles.is_empty() { fail error.bad_request("the {field} trace has no cycles") }
-  })
-
-  file.content
 }
 
 pub type PageSize = Int where 1 <= it <= 200

@@ -99,6 +99,20 @@ test "a field that's sent twice is refused, whichever parts have a file name" wi
   })
 }
 
+test "a make_room that's a file of over 200 bytes is called too long" with scenarios {
+  (size, message) = each((200, "make_room must be true or false"), (201, "make_room: is too long"))
+  with_server(() => {
+    file = DrawnPart {
+      field: :make_room,
+      label: :missing,
+      value: :letters(size),
+      has_file_name: true,
+    }
+
+    expect send(sign_up("ann"), [file]).text_at("message") == message
+  })
+}
+
 // This is what a browser sends when no file is chosen.
 fn unchosen(field: Str) -> List<u8> { raw_part(field, `""`, "") }
 
