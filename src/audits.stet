@@ -9,10 +9,10 @@ import server/http { Accepted, Reply, Request, Response, SignedIn }
 import server/private_rows { Private }
 import server/updates
 import server/verbs { Verbs }
-import ./access { Viewer }
+import ./access
 import ./reports { Summary }
-import ./room { Share }
-import ./state { Audit, AuditKey, State, database }
+import ./room
+import ./state { Audit, database }
 import ./upload_form { UploadForm }
 
 // Saving a pair can't yield. It takes 50 ms for the largest ordinary pair, but a second for one
@@ -81,7 +81,7 @@ fn upload(caller: SignedIn<Text>, request: Request, parts: multipart.Form) -> Re
     id = tx.new_id()
     state.audits.insert(viewer.key(id), Private(tx.user_id, audit))
     excess = tx.files.bytes_used_by(tx.user_id) + pair.sum(trace => trace.size) - quota.bytes
-    deleted = make_room(edit state, viewer, excess, may_delete: form.asks_to_make_room)
+    deleted = room.make_room(edit state, viewer, excess, may_delete: form.asks_to_make_room)
       else fail error.forbidden(
         "Your storage is full. Delete some audits first.",
         code: "over_quota",
@@ -98,50 +98,6 @@ data Uploaded is Json { audit: Flat<AuditView>, deleted: List<Text>? = none }
 fn answer_to(form: UploadForm, id: Str, audit: Audit, deleted: List<Text>) -> Uploaded {
   answer = Uploaded { audit: Flat(view(id, audit)) }
   if form.asks_to_make_room { Uploaded { ..answer, deleted } } else { answer }
-}
-
-// Frees `excess` bytes of the viewer's quota, and returns the ids of the audits that it deleted. If
-// it can't, it deletes nothing and returns none.
-fn make_room(edit state: State, viewer: Viewer, excess: Int, may_delete: Bool) -> List<Text>? {
-  claim if not may_delete or excess <= 0 or result is none { identical(state, old state) }
-
-  // Just the audits that it names are gone, each of which had ended, and no other has changed.
-  claim if result is some(ids) {
-    every key: AuditKey {
-      if key.0 == viewer.engineer() and ids.has(key.1) {
-        has_ended(old state, viewer, key.1) and state.audits.row(key) is none
-      } else {
-        identical(state.audits.row(key), (old state).audits.row(key))
-      }
-    }
-  }
-
-  if excess <= 0 { return [] }
-  if not may_delete { return none }
-
-  ids = (try room.choose(shares_of(state, viewer), excess)).map(share => share.id)
-
-  // Their files go with their rows, and an audit that has ended has no inputs.
-  for id in ids { state.audits.remove(viewer.key(id)) }
-
-  ids
-}
-
-spec fn has_ended(state: State, viewer: Viewer, id: Text) -> Bool {
-  state.audits.row(viewer.key(id)) is some(stored)
-    and access.read_audit(viewer, stored) is some(audit)
-    and audit.status is not :queued
-}
-
-// The oldest upload comes first.
-fn shares_of(state: State, viewer: Viewer) -> List<Share> {
-  claim every share in result { share.is_queued or has_ended(state, viewer, share.id) }
-
-  state.audits.all().under(viewer.engineer()).to_list().map((((_, id), stored)) => {
-    audit =
-      access.read_audit(viewer, stored) else panic("an audit belongs to the engineer in its key")
-    Share { id, bytes: audit.file_bytes(), is_queued: audit.status is :queued }
-  })
 }
 
 pub type PageSize = Int where 1 <= it <= 200

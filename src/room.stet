@@ -1,11 +1,57 @@
-// Chooses the audits that an upload deletes to make room for itself.
+// Deletes old audits to make room for an upload.
+import ./access { Viewer }
+import ./state { AuditKey, State }
 
 // One of an engineer's audits, and what it counts toward their quota.
-pub data Share { id: Text, bytes: Size, is_queued: Bool }
+data Share { id: Text, bytes: Size, is_queued: Bool }
+
+// Frees `excess` bytes of the viewer's quota, and returns the ids of the audits that it deleted. If
+// it can't, it deletes nothing and returns none.
+pub fn make_room(edit state: State, viewer: Viewer, excess: Int, may_delete: Bool) -> List<Text>? {
+  claim if not may_delete or excess <= 0 or result is none { identical(state, old state) }
+
+  // Just the audits that it names are gone, each of which had ended, and no other has changed.
+  claim if result is some(ids) {
+    every key: AuditKey {
+      if key.0 == viewer.engineer() and ids.has(key.1) {
+        has_ended(old state, viewer, key.1) and state.audits.row(key) is none
+      } else {
+        identical(state.audits.row(key), (old state).audits.row(key))
+      }
+    }
+  }
+
+  if excess <= 0 { return [] }
+  if not may_delete { return none }
+
+  ids = (try choose(shares_of(state, viewer), excess)).map(share => share.id)
+
+  // Their files go with their rows, and an audit that has ended has no inputs.
+  for id in ids { state.audits.remove(viewer.key(id)) }
+
+  ids
+}
+
+spec fn has_ended(state: State, viewer: Viewer, id: Text) -> Bool {
+  state.audits.row(viewer.key(id)) is some(stored)
+    and access.read_audit(viewer, stored) is some(audit)
+    and audit.status is not :queued
+}
+
+// The oldest upload comes first.
+fn shares_of(state: State, viewer: Viewer) -> List<Share> {
+  claim every share in result { share.is_queued or has_ended(state, viewer, share.id) }
+
+  state.audits.all().under(viewer.engineer()).to_list().map((((_, id), stored)) => {
+    audit =
+      access.read_audit(viewer, stored) else panic("an audit belongs to the engineer in its key")
+    Share { id, bytes: audit.file_bytes(), is_queued: audit.status is :queued }
+  })
+}
 
 // Returns the audits that have to go to free `excess` bytes, or none if that can't be done. Both
 // lists have the oldest upload first. An accepted upload must get its audit, so a queued one stays.
-pub fn choose(shares: [Share], excess: Int) -> List<Share>? {
+fn choose(shares: [Share], excess: Int) -> List<Share>? {
   claim (result is none) == (bytes_of(may_go(shares)) < excess)
   claim if result is some(chosen) {
     chosen.size <= may_go(shares).size and chosen == may_go(shares)[..chosen.size]

@@ -1,3 +1,12 @@
+import system { FakeDisk }
+import server/attachments { fake_file }
+import server/private_rows { Private }
+import server/saved_state
+import server/saved_state_disk
+import ./access
+import ./reports
+import ./state { Audit, Status, database }
+
 fn ended(id: Str, bytes: Size) -> Share { Share { id, bytes, is_queued: false } }
 
 fn queued(id: Str, bytes: Size) -> Share { Share { id, bytes, is_queued: true } }
@@ -24,4 +33,32 @@ test "a queued audit is passed over, and frees nothing" {
 test "with no audits, there's only room if there already was" {
   expect chosen([], 0) == ""
   expect chosen([], 1) is none
+}
+
+// No scene has an audit that failed, or one from before there were findings files.
+test "each kind of audit frees just its own files, and a queued one is passed over"
+    with Fs, Disk, FileInfo, FileControl = FakeDisk.new() {
+  (summary, report) = (reports.audit([], []).summary, fake_file("1234"))
+  statuses: List<Status> = [
+    :queued,
+    :failed,
+    :done(summary, report),
+    :done_with_findings(summary, report, fake_file("12345678")),
+  ]
+
+  var state = with saved_state.Store = saved_state_disk.open_in(database, "data") {
+    copy database.state().value
+  }
+
+  for number, status in statuses {
+    (sender, receiver) = (fake_file("1"), fake_file("12"))
+    audit = Audit { name: "{number}", uploaded_at: Moment.epoch(), sender, receiver, status }
+    state.audits.put(("ann", "{number}"), Private("ann", audit))
+  }
+
+  (excess, count) = each((3, 1), (4, 2), (10, 2), (11, 3), (25, 3), (26, 0))
+  viewer = access.writer_for(saved_state.fake_tx("ann", Moment.epoch()))
+  deleted = make_room(edit state, viewer, excess, may_delete: true)
+  expect deleted == if count > 0 { some(List.filled_by(count, at => "{at + 1}")) } else { none }
+  expect state.audits.size() == 4 - count and state.audits.has(("ann", "0"))
 }
