@@ -1,4 +1,4 @@
-// The routes for each engineer's audits.
+// The routes that upload, list, show, delete and watch an engineer's audits.
 import error
 import format { Flat }
 import json { Json }
@@ -33,10 +33,6 @@ pub fn add_routes(edit router: http.Router<Text>) {
 
   router.read("GET /audits", list)
   router.read("GET /audits/:id", show)
-  router.stream("GET /audits/:id/sender", send_sender_trace)
-  router.stream("GET /audits/:id/receiver", send_receiver_trace)
-  router.stream("GET /audits/:id/report", send_report)
-  router.stream("GET /audits/:id/findings", send_findings)
   router.write("DELETE /audits/:id", delete)
   router.stream("GET /events", watch)
 }
@@ -119,45 +115,12 @@ pub fn list(caller: SignedIn<Text>, request: Request, wanted: Wanted) -> AuditLi
   })
 }
 
-fn find(caller: SignedIn<Text>, request: Request, id: Str) -> Audit {
+pub fn find(caller: SignedIn<Text>, request: Request, id: Str) -> Audit {
   database.read(request, state => access.audit(state, access.viewer_for(caller), id))
 }
 
 fn show(caller: SignedIn<Text>, request: Request, id: Str) -> AuditView {
   view(id, find(caller, request, id))
-}
-
-fn send_sender_trace(caller: SignedIn<Text>, edit out: http.Stream, request: Request, id: Str) {
-  file = find(caller, request, id).sender
-  attachments.send(request, database.upload_folder(), file, "text/csv", "sender.csv", edit out)
-}
-
-fn send_receiver_trace(caller: SignedIn<Text>, edit out: http.Stream, request: Request, id: Str) {
-  file = find(caller, request, id).receiver
-  attachments.send(request, database.upload_folder(), file, "text/csv", "receiver.csv", edit out)
-}
-
-fn send_report(caller: SignedIn<Text>, edit out: http.Stream, request: Request, id: Str) {
-  file = match find(caller, request, id).status {
-    :done(_, report) | :done_with_findings(_, report, _) => report
-    :queued | :failed =>
-      fail error.conflict("only an audit that's done has a report", code: "no_report")
-  }
-
-  folder = database.upload_folder()
-  attachments.send(request, folder, file, "application/json", "report.json", edit out)
-}
-
-fn send_findings(caller: SignedIn<Text>, edit out: http.Stream, request: Request, id: Str) {
-  file = match find(caller, request, id).status {
-    :done_with_findings(_, _, findings) => findings
-    :done(_, _) =>
-      fail error.conflict("this audit is too old to have a findings file", code: "no_report")
-    :queued | :failed =>
-      fail error.conflict("only an audit that's done has a findings file", code: "no_report")
-  }
-
-  attachments.send(request, database.upload_folder(), file, "text/csv", "findings.csv", edit out)
 }
 
 // An audit's files go with its row.

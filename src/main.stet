@@ -15,6 +15,7 @@ import ./access
 import ./accounts
 import ./audits
 import ./dashboard
+import ./downloads
 import ./state { database }
 import ./workers
 
@@ -36,6 +37,7 @@ claim never uses private_rows.Private.read_for_index except [state.AuditIndexes.
 fn add_routes(edit router: http.Router<Text>) {
   accounts.add_routes(edit router)
   audits.add_routes(edit router)
+  downloads.add_routes(edit router)
   dashboard.add_routes(edit router)
   workers.add_background_work(edit router)
   router.health("/healthz", () => true)
