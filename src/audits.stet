@@ -50,9 +50,9 @@ pub data AuditView is Json {
 pub type StatusName = queued | done | failed
 
 fn view(id: Str, audit: Audit) -> AuditView {
-  (status, summary): (StatusName, Summary?) = match audit.status {
+  (status, summary): (StatusName, Summary?) = match audit.outcome() {
     :queued => (:queued, none)
-    :done(summary, _) | :done_with_findings(summary, _, _) => (:done, summary)
+    :done(summary, _, _) => (:done, summary)
     :failed => (:failed, none)
   }
 

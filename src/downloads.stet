@@ -29,18 +29,14 @@ fn send(caller: SignedIn<Text>, edit out: http.Stream, request: Request, id: Str
 }
 
 fn file_of(audit: Audit, download: Download) -> File {
-  match download {
-    :sender => audit.sender
-    :receiver => audit.receiver
-    :report => match audit.status {
-      :done(_, report) | :done_with_findings(_, report, _) => report
-      :queued | :failed => fail no_report("only an audit that's done has a report")
-    }
-    :findings => match audit.status {
-      :done_with_findings(_, _, findings) => findings
-      :done(_, _) => fail no_report("this audit is too old to have a findings file")
-      :queued | :failed => fail no_report("only an audit that's done has a findings file")
-    }
+  match (download, audit.outcome()) {
+    (:sender, _) => audit.sender
+    (:receiver, _) => audit.receiver
+    (:report, :done(_, report, _)) => report
+    (:report, _) => fail no_report("only an audit that's done has a report")
+    (:findings, :done(_, _, findings)) =>
+      findings else fail no_report("this audit is too old to have a findings file")
+    (:findings, _) => fail no_report("only an audit that's done has a findings file")
   }
 }
 

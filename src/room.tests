@@ -42,7 +42,7 @@ test "each kind of audit frees just its own files, and a queued one is passed ov
   statuses: List<Status> = [
     :queued,
     :failed,
-    :done(summary, report),
+    :done_before_causes(summary, report),
     :done_with_findings(summary, report, fake_file("12345678")),
   ]
 

@@ -13,13 +13,16 @@ pub const max_name_bytes = 200
 pub type AuditName = Text where it.size <= max_name_bytes
 
 // An audit is `queued` until it ends, whether or not a worker has begun it. `report` is a
-// reports.Report in JSON, and `findings` is CSV. Only an audit that finished before there were
-// causes is plain `done`.
+// reports.Report in JSON, and `findings` is CSV. Only an earlier version wrote
+// `done_before_causes`, so read a done audit through `Audit.outcome`, which covers both.
 pub type Status =
   | queued
-  | done(summary: Summary, report: File)
+  | done_before_causes(summary: Summary, report: File)
   | failed
   | done_with_findings(summary: Summary, report: File, findings: File)
+
+// That version saved its rows under this name.
+pub Status is store.Row { done_before_causes as "done" }
 
 pub data Audit {
   name: AuditName,
@@ -29,12 +32,27 @@ pub data Audit {
   status: Status = :queued,
 }
 
+// A Status as a client knows it. `findings` is none only in an audit that finished before there
+// were causes.
+pub type Outcome =
+  | queued
+  | failed
+  | done(summary: read Summary, report: read File, findings: read File?)
+
+pub fn Audit.outcome(self) -> Outcome {
+  match @status {
+    :queued => :queued
+    :failed => :failed
+    :done_with_findings(summary, report, findings) => :done(summary, report, findings)
+    :done_before_causes(summary, report) => :done(summary, report, findings: none)
+  }
+}
+
 // What an audit counts toward its owner's quota.
 pub fn Audit.file_bytes(self) -> Size {
-  @sender.blob.size + @receiver.blob.size + match @status {
+  @sender.blob.size + @receiver.blob.size + match @outcome() {
     :queued | :failed => 0
-    :done(_, report) => report.blob.size
-    :done_with_findings(_, report, findings) => report.blob.size + findings.blob.size
+    :done(_, report, findings) => report.blob.size + (findings?.blob.size else 0)
   }
 }
 

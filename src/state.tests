@@ -73,7 +73,7 @@ test "the only edit to an audit is to finish it" {
   expect refusal_of_edit(queued, done) is none
   expect refusal_of_edit(done, failed) == rule
 
-  done_earlier = Audit { ..queued, status: :done(summary, fake_file()) }
+  done_earlier = Audit { ..queued, status: :done_before_causes(summary, fake_file()) }
   expect refusal_of_edit(done_earlier, failed) == rule
   expect refusal_of_edit(done_earlier, done) == rule
 }
