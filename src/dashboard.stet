@@ -17,6 +17,9 @@ const script: Str = embed "dashboard.js"
 // The browser may run this one script, and no other.
 const script_policy = "script-src 'sha256-{codec.base64(sha256.sha256(script))}'"
 
+const changed_words = "the payload changed during a stall"
+const withdrawn_words = "valid was withdrawn before the beat was accepted"
+
 pub fn add_routes(edit router: http.Router<Text>) {
   router.read("GET /", home)
   router.read("GET /audit-list", audit_list)
@@ -121,34 +124,49 @@ fn results(id: Str, summary: Summary) -> Html {
   }
 
   waits = (summary.waiting else []).map(it => " {waiting_in_words(it)}").join("")
-  var diagnosis = List<Html>(), downloads = List<Html>()
-  downloads.push(
-    "<p><a href='/audits/{id}/report'>Full report, with every beat and finding</a></p>"
-  )
-
-  // An audit that finished before there were causes has no file either.
-  if summary.causes is some(counts) {
-    diagnosis.push(listing("Causes", causes_in_words(counts)))
-    downloads.push("<p><a href='/audits/{id}/findings'>Every finding, as CSV</a></p>")
-  }
-
-  if summary.bad_bits is some(bits) {
-    diagnosis.push(listing("Bad bits", bits.map(bit => bit_in_words(bit))))
-  }
-
-  var findings = List<Html>()
-  for finding in summary.first_findings {
-    findings.push("<li>{finding.side.name} cycle {finding.cycle}: {what_happened(finding)}</li>")
+  details = match (summary.causes, summary.bad_bits) {
+    (some(counts), some(bits)) => details_of(id, summary.first_findings, counts, bits)
+    else => details_before_causes(summary.first_findings)
   }
 
   """
     <p>{verdict}{waits} Sent {summary.sent}, received {summary.received}, matched {summary.matched},
     dropped {summary.dropped}, duplicated {summary.duplicated}.
     Payload changes: {summary.payload_changes}. Withdrawals: {summary.withdrawals}.</p>
-    {diagnosis}
-    <ul>{findings}</ul>
-    {downloads}
+    {details.diagnosis}
+    <ul>{details.findings}</ul>
+    <p><a href='/audits/{id}/report'>Full report, with every beat and finding</a></p>{details.link}
     """
+}
+
+// The parts of a done audit's card that depend on its age. `link` is to its findings file.
+data Details { diagnosis: List<Html> = [], findings: List<Html>, link: Html = "" }
+
+fn details_of(id: Str, findings: [Finding], counts: CauseCounts, bits: [BadBit]) -> Details {
+  Details {
+    diagnosis: [
+      listing("Causes", causes_in_words(counts)),
+      listing("Bad bits", bits.map(bit => bit_in_words(bit))),
+    ],
+    findings: findings.map(it => list_item(it, what_happened(it))),
+    link: "<p><a href='/audits/{id}/findings'>Every finding, as CSV</a></p>",
+  }
+}
+
+// An audit that finished before there were causes has only each finding's side, cycle and fault.
+fn details_before_causes(findings: [Finding]) -> Details {
+  Details { findings: findings.map(it => list_item(it, "{wording_before_causes(it.fault)}")) }
+}
+
+table wording_before_causes(fault: Fault) -> Str {
+  :payload_changed => changed_words
+  :valid_withdrawn => withdrawn_words
+  :dropped         => "this beat was dropped"
+  :duplicated      => "this beat is a duplicate"
+}
+
+fn list_item(finding: Finding, words: Html) -> Html {
+  "<li>{finding.side.name} cycle {finding.cycle}: {words}</li>"
 }
 
 fn waiting_in_words(it: Waiting) -> Text {
@@ -189,49 +207,53 @@ fn bit_in_words(it: BadBit) -> Text {
 }
 
 fn what_happened(finding: Finding) -> Html {
-  payload = code(finding.payload else return "{wording(finding.fault)}")
-  cause = finding.cause else return flag_in_words(finding, payload)
+  payload = code(finding.payload else panic("an audit with causes has its payloads"))
+  match finding.fault {
+    :payload_changed => {
+      (cycle, before) = other_of(finding)
+      "{changed_words}, from {before} at cycle {cycle} to {payload} ({diff_in_words(finding)})"
+    }
+    :valid_withdrawn => "{withdrawn_words}, with {payload} on offer"
+    :dropped | :duplicated => "{payload} {cause_in_words(finding)}"
+  }
+}
+
+fn cause_in_words(finding: Finding) -> Html {
+  cause = finding.cause else panic("an unmatched beat has a cause")
   match cause {
-    :reordered | :corrupted => pair_in_words(finding, payload)
-    :repeated => "{payload} is a repeat of a beat that arrived shortly before"
-    :lost => "{payload} was lost"
+    :reordered => {
+      (cycle, _) = other_of(finding)
+      match finding.side {
+        :sender => "arrived out of order, at receiver cycle {cycle}"
+        :receiver => "arrived out of order, and was sent at sender cycle {cycle}"
+      }
+    }
+    :corrupted => {
+      ((cycle, other), diff) = (other_of(finding), diff_in_words(finding))
+      match finding.side {
+        :sender => "was corrupted, and arrived as {other} at receiver cycle {cycle} ({diff})"
+        :receiver => "arrived corrupted, and was sent as {other} at sender cycle {cycle} ({diff})"
+      }
+    }
+    :repeated => "is a repeat of a beat that arrived shortly before"
+    :lost => "was lost"
     :trailing =>
-      "{payload} hadn't arrived when the receiver's trace ended, and may still have been on its way"
-    :unexpected => "{payload} arrived unexpectedly, with no sent beat to account for it"
+      "hadn't arrived when the receiver's trace ended, and may still have been on its way"
+    :unexpected => "arrived unexpectedly, with no sent beat to account for it"
   }
 }
 
-fn flag_in_words(finding: Finding, payload: Html) -> Html {
-  words = wording(finding.fault)
-  (some(cycle), some(before), some(diff)) = (
-    finding.other_cycle,
-    finding.other_payload,
-    finding.diff,
-  ) else return "{words}, with {payload} on offer"
-  "{words}, from {code(before)} at cycle {cycle} to {payload} ({diff_in_words(diff, finding.highest_bit)})"
+// The other cycle, and its payload.
+fn other_of(finding: Finding) -> (Size, Html) {
+  (some(cycle), some(payload)) = (finding.other_cycle, finding.other_payload)
+    else panic("a payload change or a paired beat has an other")
+  (cycle, code(payload))
 }
 
-fn pair_in_words(finding: Finding, payload: Html) -> Html {
-  (some(cycle), some(other)) =
-    (finding.other_cycle, finding.other_payload) else panic("a paired beat has an other")
-  match (finding.side, finding.diff) {
-    (:sender, none) => "{payload} arrived out of order, at receiver cycle {cycle}"
-    (:receiver, none) => "{payload} arrived out of order, and was sent at sender cycle {cycle}"
-    (:sender, some(diff)) => "{payload} was corrupted, and arrived as {code(other)} at receiver cycle {cycle} ({diff_in_words(diff, finding.highest_bit)})"
-    (:receiver, some(diff)) => "{payload} arrived corrupted, and was sent as {code(other)} at sender cycle {cycle} ({diff_in_words(diff, finding.highest_bit)})"
-  }
-}
-
-fn diff_in_words(diff: Str, highest_bit: Int?) -> Html {
-  bit = highest_bit else return "diff {code(diff)}"
-  "diff {code(diff)}, highest bit {bit}"
+fn diff_in_words(finding: Finding) -> Html {
+  diff = code(finding.diff else panic("a payload change or a corrupted beat has a diff"))
+  bit = finding.highest_bit else return "diff {diff}"
+  "diff {diff}, highest bit {bit}"
 }
 
 fn code(digits: Str) -> Html { "<code>{digits}</code>" }
-
-table wording(fault: Fault) -> Str {
-  :payload_changed => "the payload changed during a stall"
-  :valid_withdrawn => "valid was withdrawn before the beat was accepted"
-  :dropped         => "this beat was dropped"
-  :duplicated      => "this beat is a duplicate"
-}
