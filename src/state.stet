@@ -4,10 +4,11 @@ import server/attachments { File }
 import server/private_rows { Private }
 import server/saved_state { Tx }
 import server/store
-import ./access
+import ./access { Viewer }
 import ./reports { Summary }
 
-const max_audits_per_engineer = 10_000
+part state_rules
+
 pub const max_name_bytes = 200
 
 pub type AuditName = Text where it.size <= max_name_bytes
@@ -154,8 +155,7 @@ pub State is saved_state.Stored {
 
   // Doing this here means that no route or worker can forget to tell the engineer's page.
   fn add_to_change(before: State, edit after: State, edit tx: Tx) {
-    is_unchanged = after.audits.all_changes(before.audits, (_, _, _) => false)
-    if is_unchanged or tx.members.get(tx.user_id) is none { return }
+    if has_same_audits(before, after) or tx.members.get(tx.user_id) is none { return }
     revision = tx.new_id()
     after.revisions.put(tx.user_id, revision)
   }
@@ -164,74 +164,46 @@ pub State is saved_state.Stored {
   // is saved.
   fn rules(before: State, after: State, edit tx: Tx) {
     // A new table won't compile until it's listed here.
-    State { audits, inputs, revisions: _ } = after
+    State { audits: _, inputs: _, revisions: _ } = after
+    writer = access.writer_for(tx)
 
-    only_own = audits.all_changes(before.audits, ((owner, _), _, _) => owner == tx.user_id)
+    only_own = changes_only_own_audits(before, after, tx.user_id)
     kept_only_own = tx.keeps_rule("an engineer can change only their own audits", only_own)
     proved require kept_only_own
 
-    // An audit's owner decides who can read it.
-    true_owner = audits.all_new_values(before.audits, row => row.owner, id => id == tx.user_id)
+    true_owner = names_true_owner(before, after, tx.user_id)
     kept_true_owner = tx.keeps_rule("an audit belongs to the engineer who uploaded it", true_owner)
     proved require kept_true_owner
 
-    writer = access.writer_for(tx)
-    only_finished = audits.all_changes(before.audits, (_, old_row, new_row) => {
-      (some(old_audit), some(new_audit)) = (old_row, new_row) else return true
-      was = access.read_audit(writer, old_audit) else return false
-      now = access.read_audit(writer, new_audit) else return false
-      was == now or was == Audit { ..now, status: :queued }
-    })
-
+    only_finished = edits_only_to_finish(before, after, writer)
     kept_only_finished = tx.keeps_rule("the only edit to an audit is to finish it", only_finished)
     proved require kept_only_finished
 
-    inputs_follow = audits.all_changes(before.audits, (key, _, row) => {
-      has_inputs = inputs.count_under(key) > 0
-      stored = row else return not has_inputs
-      has_inputs == (access.read_audit(writer, stored)?.status is some(:queued))
-    })
-
-    tx.guard_rule("an audit has its inputs exactly while it's queued", inputs_follow)
-
-    inputs_are_fixed = inputs.all_changes(before.inputs, ((owner, id, _), old_piece, new_piece) => {
-      (was, now) = (before.audits.get((owner, id)), audits.get((owner, id)))
-      if new_piece is some(piece) {
-        old_piece is none and was is none and now is not none and piece.owner == owner
-      } else {
-        was != now
-      }
-    })
+    tx.guard_rule(
+      "an audit has its inputs exactly while it's queued",
+      has_inputs_while_queued(before, after, writer),
+    )
 
     tx.guard_rule(
       "a piece comes with its audit, and stays as it is until that ends",
-      inputs_are_fixed,
+      keeps_pieces_fixed(before, after),
     )
-
-    // Every other writer waits for a change, and the largest pair's pieces take about half a
-    // second. An audit that has ended has none.
-    is_upload = not audits.all_changes(before.audits, (_, old_row, _) => old_row is not none)
-    var touched = 0
-    _ = audits.all_changes(before.audits, (_, old_row, new_row) => {
-      makes_room = is_upload
-        and new_row is none
-        and old_row is some(stored)
-        and access.read_audit(writer, stored) is some(was)
-        and was.status is not :queued
-      if not makes_room { touched += 1 }
-      true
-    })
 
     tx.guard_rule(
       "a change touches at most one audit, apart from ended ones that an upload deletes",
-      touched <= 1,
+      may_go_together(audit_changes(before, after, writer)),
     )
 
-    count = audits.count_under(tx.user_id)
     tx.guard_rule(
       "an engineer has at most 10,000 audits",
-      count <= max_audits_per_engineer or count <= before.audits.count_under(tx.user_id),
+      is_within_audit_limit(before, after, tx.user_id),
       message: "You have too many audits. Delete some first.",
     )
   }
+}
+
+// A test that no changed row can pass holds just when there are none. The store only looks at this
+// change's edits, and stops at the first.
+fn has_same_audits(before: State, after: State) -> Bool {
+  after.audits.all_changes(before.audits, (_, _, _) => false)
 }
