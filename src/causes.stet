@@ -3,7 +3,7 @@
 // A beat's gap is the number of matched beats before it on its side. Gaps say how far apart a sent
 // and a received beat are, since the two sides' cycles can't be compared.
 import ./diffs
-import ./matching { Cause, Matching, Received, Sent, Unmatched, have_same_fates }
+import ./matching { Cause, Fate, Matching, Received, Sent, Unmatched, have_same_fates }
 
 part causes_rules
 
@@ -22,18 +22,17 @@ pub fn explain(edit beats: Matching) {
   claim have_same_fates(beats, old beats)
   claim explains_every_beat(beats)
 
-  drops = strays(beats.sent.map(fate => fate is :matched(_)))
-  duplicates = strays(beats.received.map(fate => fate is :matched(_)))
+  (drops, duplicates) = (strays(beats.sent), strays(beats.received))
   pair_reordered(edit beats, drops, duplicates)
   mark_repeated(edit beats)
   pair_off(edit beats, drops, duplicates, :corrupted, reach: 0)
   mark_the_rest(edit beats)
 }
 
-fn strays(are_matched: [Bool]) -> List<Stray> {
+fn strays(fates: [any Fate]) -> List<Stray> {
   var found = List<Stray>()
-  for index, is_matched in are_matched {
-    if not is_matched { found.push(Stray { index, gap: index - found.size }) }
+  for index, fate in fates {
+    if fate.view() is :unmatched(_) { found.push(Stray { index, gap: index - found.size }) }
   }
 
   found
@@ -65,10 +64,9 @@ fn pair_off(edit beats: Matching, drops: [Stray], duplicates: [Stray], cause: Ca
   var next_drop = 0, next_duplicate = 0
   while next_drop < drops.size and next_duplicate < duplicates.size {
     (drop, duplicate) = (drops[next_drop], duplicates[next_duplicate])
-    if not sent_lacks_cause(beats.sent[drop.index]) or drop.gap + reach < duplicate.gap {
+    if not lacks_cause(beats.sent[drop.index]) or drop.gap + reach < duplicate.gap {
       next_drop += 1
-    } else if not received_lacks_cause(beats.received[duplicate.index])
-        or duplicate.gap + reach < drop.gap {
+    } else if not lacks_cause(beats.received[duplicate.index]) or duplicate.gap + reach < drop.gap {
       next_duplicate += 1
     } else {
       pair(edit beats, drop.index, duplicate.index, cause)
@@ -78,13 +76,11 @@ fn pair_off(edit beats: Matching, drops: [Stray], duplicates: [Stray], cause: Ca
   }
 }
 
-fn sent_lacks_cause(fate: Sent) -> Bool { fate is :dropped(it) and it.cause is none }
-
-fn received_lacks_cause(fate: Received) -> Bool { fate is :duplicated(it) and it.cause is none }
+fn lacks_cause(fate: any Fate) -> Bool { fate.view() is :unmatched(it) and it.cause is none }
 
 fn pair(edit beats: Matching, s: Size, r: Size, cause: Cause) {
-  proved require s < beats.sent.size and sent_lacks_cause(beats.sent[s])
-  proved require r < beats.received.size and received_lacks_cause(beats.received[r])
+  proved require s < beats.sent.size and lacks_cause(beats.sent[s])
+  proved require r < beats.received.size and lacks_cause(beats.received[r])
   proved require is_consistent(beats)
   proved require cause is :corrupted
     or (cause is :reordered and beats.sent[s].payload() == beats.received[r].payload())
@@ -105,7 +101,7 @@ fn mark_repeated(edit beats: Matching) {
   claim is_consistent(beats) and have_same_fates(beats, old beats)
 
   for r in 0..beats.received.size {
-    if received_lacks_cause(beats.received[r]) and is_repeat(beats.received, r) {
+    if lacks_cause(beats.received[r]) and is_repeat(beats.received, r) {
       if edit beats.received[r] is :duplicated(it) { it.cause = :repeated }
     }
   }
@@ -143,19 +139,15 @@ pub data CauseCounts {
 
 pub fn count(beats: Matching) -> CauseCounts {
   CauseCounts {
-    reordered: count_drops(beats.sent, :reordered),
-    repeated: count_duplicates(beats.received, :repeated),
-    corrupted: count_drops(beats.sent, :corrupted),
-    lost: count_drops(beats.sent, :lost),
-    trailing: count_drops(beats.sent, :trailing),
-    unexpected: count_duplicates(beats.received, :unexpected),
+    reordered: count_with(beats.sent, :reordered),
+    repeated: count_with(beats.received, :repeated),
+    corrupted: count_with(beats.sent, :corrupted),
+    lost: count_with(beats.sent, :lost),
+    trailing: count_with(beats.sent, :trailing),
+    unexpected: count_with(beats.received, :unexpected),
   }
 }
 
-fn count_drops(sent: [Sent], cause: Cause) -> Size {
-  sent.count(fate => fate is :dropped(it) and it.cause == cause)
-}
-
-fn count_duplicates(received: [Received], cause: Cause) -> Size {
-  received.count(fate => fate is :duplicated(it) and it.cause == cause)
+fn count_with(fates: [any Fate], cause: Cause) -> Size {
+  fates.count(fate => fate.view() is :unmatched(it) and it.cause == cause)
 }

@@ -22,14 +22,13 @@ fn explained(sent: Str, received: Str) -> Matching {
 // other beat and diff.
 fn shown(sent: Str, received: Str) -> (Text, Text) {
   beats = explained(sent, received)
-  (
-    beats.sent
-      .filter_map(fate => if fate is :dropped(it) { words_for(it) } else { none })
-      .join(", "),
-    beats.received
-      .filter_map(fate => if fate is :duplicated(it) { words_for(it) } else { none })
-      .join(", "),
-  )
+  (shown_side(beats.sent), shown_side(beats.received))
+}
+
+fn shown_side(fates: [any Fate]) -> Text {
+  fates
+    .filter_map(fate => if fate.view() is :unmatched(it) { words_for(it) } else { none })
+    .join(", ")
 }
 
 fn words_for(beat: Unmatched) -> Text {
@@ -92,17 +91,14 @@ fn model_beat(beat: Unmatched) -> ModelBeat {
 }
 
 fn as_model(beats: Matching) -> (List<ModelBeat>, List<ModelBeat>) {
-  sent = beats.sent.map(fate => match fate {
-    :matched(it) => ModelBeat { payload: it.payload, is_matched: true }
-    :dropped(it) => model_beat(it)
-  })
+  (model_side(beats.sent), model_side(beats.received))
+}
 
-  received = beats.received.map(fate => match fate {
+fn model_side(fates: [any Fate]) -> List<ModelBeat> {
+  fates.map(fate => match fate.view() {
     :matched(it) => ModelBeat { payload: it.payload, is_matched: true }
-    :duplicated(it) => model_beat(it)
+    :unmatched(it) => model_beat(it)
   })
-
-  (sent, received)
 }
 
 // The traces are long enough, and beats move far enough, to be on either side of both limits.

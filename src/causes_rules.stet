@@ -3,16 +3,17 @@ part of causes
 
 // Whether every unmatched beat has a cause that fits it.
 pub spec fn explains_every_beat(beats: Matching) -> Bool {
-  is_consistent(beats)
-    and (every fate in beats.sent {
-      if fate is :dropped(it) { it.cause is not none }
-    })
-    and (every fate in beats.received {
-      if fate is :duplicated(it) { it.cause is not none }
-    })
+  is_consistent(beats) and have_causes(beats.sent) and have_causes(beats.received)
 }
 
-// Whether the causes that have been given so far fit their beats.
+spec fn have_causes(fates: [any Fate]) -> Bool {
+  every fate in fates {
+    if fate.view() is :unmatched(it) { it.cause is not none }
+  }
+}
+
+// Whether the causes that have been given so far fit their beats. The two sides can have different
+// causes, so each has its own test.
 spec fn is_consistent(beats: Matching) -> Bool {
   (every s in 0..beats.sent.size {
     if beats.sent[s] is :dropped(it) { fits_drop(it, s, beats) }

@@ -88,8 +88,8 @@ fn places_of_findings(side: Side, beats: Matching, flags: Flags) -> List<Place> 
   claim lists_findings(result, side, beats, flags)
 
   unmatched = match side {
-    :sender => drops(beats.sent)
-    :receiver => duplicates(beats.received)
+    :sender => unmatched_places(beats.sent, :dropped)
+    :receiver => unmatched_places(beats.received, :duplicated)
   }
 
   var places = flags.places() + unmatched
@@ -129,18 +129,17 @@ fn Flags.places(self) -> List<Place> {
     })
 }
 
-fn drops(sent: [Sent]) -> List<Place> {
+// `fault` is what this side calls an unmatched beat.
+fn unmatched_places(fates: [any Fate], fault: Fault) -> List<Place> {
   claim every it in result {
-    it.fault is :dropped
-      and it.index < sent.size
-      and sent[it.index] is :dropped(beat)
+    it.fault == fault
+      and it.index < fates.size
+      and fates[it.index].view() is :unmatched(beat)
       and beat.cycle == it.cycle
   }
 
-  claim every index, fate in sent {
-    if fate is :dropped(beat) {
-      result.has(Place { cycle: beat.cycle, fault: :dropped, index })
-    }
+  claim every index, fate in fates {
+    if fate.view() is :unmatched(beat) { result.has(Place { cycle: beat.cycle, fault, index }) }
   }
 
   claim every j in 0..result.size {
@@ -148,38 +147,8 @@ fn drops(sent: [Sent]) -> List<Place> {
   }
 
   var places = List<Place>()
-  for index, fate in sent {
-    if fate is :dropped(beat) {
-      places.push(Place { cycle: beat.cycle, fault: :dropped, index })
-    }
-  }
-
-  places
-}
-
-fn duplicates(received: [Received]) -> List<Place> {
-  claim every it in result {
-    it.fault is :duplicated
-      and it.index < received.size
-      and received[it.index] is :duplicated(beat)
-      and beat.cycle == it.cycle
-  }
-
-  claim every index, fate in received {
-    if fate is :duplicated(beat) {
-      result.has(Place { cycle: beat.cycle, fault: :duplicated, index })
-    }
-  }
-
-  claim every j in 0..result.size {
-    every i in 0..j { result[i].index < result[j].index }
-  }
-
-  var places = List<Place>()
-  for index, fate in received {
-    if fate is :duplicated(beat) {
-      places.push(Place { cycle: beat.cycle, fault: :duplicated, index })
-    }
+  for index, fate in fates {
+    if fate.view() is :unmatched(beat) { places.push(Place { cycle: beat.cycle, fault, index }) }
   }
 
   places
@@ -196,25 +165,14 @@ fn finding_at(place: Place, side: Side, beats: Matching, flags: Flags) -> Findin
       Finding { ..bare, payload: after, other_cycle: cycle - 1, other_payload: before, diff }
     }
     :valid_withdrawn => Finding { ..bare, payload: flags.withdrawals[place.index].payload }
-    :dropped => {
-      :dropped(beat) = beats.sent[place.index] else panic("a drop's place is a dropped beat's")
-      with_beat(
-        bare,
-        beat,
-        other => (beats.received[other].cycle(), beats.received[other].payload()),
-      )
-    }
-    :duplicated => {
-      :duplicated(beat) =
-        beats.received[place.index] else panic("a duplicate's place is a duplicated beat's")
-      with_beat(bare, beat, other => (beats.sent[other].cycle(), beats.sent[other].payload()))
-    }
+    :dropped => with_beat(bare, beats.sent[place.index], other_side: beats.received)
+    :duplicated => with_beat(bare, beats.received[place.index], other_side: beats.sent)
   }
 }
 
-// `other_at` returns the cycle and the payload of a beat on the other side.
-fn with_beat(bare: Finding, beat: Unmatched, other_at: fn(Size) -> (Size, Text)) -> Finding {
+fn with_beat(bare: Finding, fate: any Fate, other_side: [any Fate]) -> Finding {
+  :unmatched(beat) = fate.view() else panic("only an unmatched beat has a place")
   alone = Finding { ..bare, cause: beat.cause, payload: beat.payload }
-  (other_cycle, other_payload) = other_at(beat.other else return alone)
-  Finding { ..alone, other_cycle, other_payload, diff: beat.diff }
+  other = other_side[beat.other else return alone]
+  Finding { ..alone, other_cycle: other.cycle(), other_payload: other.payload(), diff: beat.diff }
 }

@@ -21,6 +21,8 @@ pub data Unmatched {
   diff: Text? = none,
 }
 
+// A report's JSON takes a beat's `status` from the name of its case, so each side needs a type of
+// its own. Code and claims that treat the sides alike take any Fate, and are written once.
 pub type Sent = matched(Match) | dropped(Unmatched)
 pub type Received = matched(Match) | duplicated(Unmatched)
 pub Sent is Json { tag = :member("status") }
@@ -28,63 +30,66 @@ pub Received is Json { tag = :member("status") }
 
 pub data Matching { sent: List<Sent>, received: List<Received> }
 
-spec fn is_sent_as(fate: Sent, beat: Beat) -> Bool {
-  match fate {
-    :matched(it) => it.cycle == beat.cycle and it.payload == beat.payload
-    :dropped(it) => it.cycle == beat.cycle and it.payload == beat.payload
+pub trait Fate { view(self) -> FateView }
+
+pub type FateView = matched(read Match) | unmatched(read Unmatched)
+
+pub Sent is Fate {
+  fn view(self) -> FateView {
+    match self {
+      :matched(it) => :matched(it)
+      :dropped(it) => :unmatched(it)
+    }
   }
 }
 
-spec fn is_received_as(fate: Received, beat: Beat) -> Bool {
-  match fate {
-    :matched(it) => it.cycle == beat.cycle and it.payload == beat.payload
-    :duplicated(it) => it.cycle == beat.cycle and it.payload == beat.payload
+pub Received is Fate {
+  fn view(self) -> FateView {
+    match self {
+      :matched(it) => :matched(it)
+      :duplicated(it) => :unmatched(it)
+    }
+  }
+}
+
+pub fn Fate.cycle(self) -> Size {
+  match @view() {
+    :matched(it) => it.cycle
+    :unmatched(it) => it.cycle
+  }
+}
+
+pub fn Fate.payload(self) -> Str {
+  match @view() {
+    :matched(it) => it.payload
+    :unmatched(it) => it.payload
   }
 }
 
 // Whether each beat of each side has one fate, in order.
 pub spec fn Matching.accounts_for(self, sent: [Beat], received: [Beat]) -> Bool {
-  @sent.size == sent.size
-    and @received.size == received.size
-    and (every i in 0..sent.size { is_sent_as(@sent[i], sent[i]) })
-    and (every i in 0..received.size { is_received_as(@received[i], received[i]) })
+  are_fates_of(@sent, sent) and are_fates_of(@received, received)
 }
 
-pub fn Sent.cycle(self) -> Size {
-  match self {
-    :matched(it) => it.cycle
-    :dropped(it) => it.cycle
-  }
+spec fn are_fates_of(fates: [any Fate], beats: [Beat]) -> Bool {
+  fates.size == beats.size and every i in 0..beats.size { is_fate_of(fates[i], beats[i]) }
 }
 
-pub fn Received.cycle(self) -> Size {
-  match self {
-    :matched(it) => it.cycle
-    :duplicated(it) => it.cycle
-  }
-}
-
-pub fn Sent.payload(self) -> Str {
-  match self {
-    :matched(it) => it.payload
-    :dropped(it) => it.payload
-  }
-}
-
-pub fn Received.payload(self) -> Str {
-  match self {
-    :matched(it) => it.payload
-    :duplicated(it) => it.payload
+spec fn is_fate_of(fate: any Fate, beat: Beat) -> Bool {
+  match fate.view() {
+    :matched(it) => it.cycle == beat.cycle and it.payload == beat.payload
+    :unmatched(it) => it.cycle == beat.cycle and it.payload == beat.payload
   }
 }
 
 pub spec fn Matching.is_in_cycle_order(self) -> Bool {
-  (every j in 0..@sent.size {
-    every i in 0..j { @sent[i].cycle() < @sent[j].cycle() }
-  })
-    and (every j in 0..@received.size {
-      every i in 0..j { @received[i].cycle() < @received[j].cycle() }
-    })
+  cycles_rise(@sent) and cycles_rise(@received)
+}
+
+spec fn cycles_rise(fates: [any Fate]) -> Bool {
+  every j in 0..fates.size {
+    every i in 0..j { fates[i].cycle() < fates[j].cycle() }
+  }
 }
 
 // Whether matched beats come in couples, which name each other and have the same payload.
@@ -117,22 +122,19 @@ pub spec fn Matching.keeps_order(self) -> Bool {
 // Whether no unmatched beat could take the place of a later, equal beat that's matched. It couldn't
 // if there's another match between the two, since matches keep their order.
 pub spec fn Matching.matches_earliest(self) -> Bool {
-  (every later in 0..@sent.size {
+  earliest_are_matched(@sent) and earliest_are_matched(@received)
+}
+
+spec fn earliest_are_matched(fates: [any Fate]) -> Bool {
+  every later in 0..fates.size {
     every earlier in 0..later {
-      if @sent[earlier] is :dropped(a) and @sent[later] is :matched(b) and a.payload == b.payload {
-        any between in earlier..later { @sent[between] is :matched(_) }
+      if fates[earlier].view() is :unmatched(a)
+          and fates[later].view() is :matched(b)
+          and a.payload == b.payload {
+        any between in earlier..later { fates[between].view() is :matched(_) }
       }
     }
-  })
-    and (every later in 0..@received.size {
-      every earlier in 0..later {
-        if @received[earlier] is :duplicated(a)
-            and @received[later] is :matched(b)
-            and a.payload == b.payload {
-          any between in earlier..later { @received[between] is :matched(_) }
-        }
-      }
-    })
+  }
 }
 
 pub spec fn Matching.is_lossless(self) -> Bool {
@@ -148,33 +150,26 @@ pub spec fn payloads(beats: [Beat]) -> [Text] { beats.map(it => it.payload) }
 
 pub spec fn Matching.matched(self) -> Int { @sent.count(fate => fate is :matched(_)) }
 
-pub spec fn Unmatched.is_blank(self) -> Bool { @cause is none and @other is none and @diff is none }
+pub spec fn Matching.has_no_causes(self) -> Bool { are_blank(@sent) and are_blank(@received) }
 
-pub spec fn Matching.has_no_causes(self) -> Bool {
-  (every fate in @sent {
-    if fate is :dropped(it) { it.is_blank() }
-  })
-    and (every fate in @received {
-      if fate is :duplicated(it) { it.is_blank() }
-    })
+spec fn are_blank(fates: [any Fate]) -> Bool {
+  every fate in fates {
+    if fate.view() is :unmatched(it) { it.cause is none and it.other is none and it.diff is none }
+  }
 }
 
 // Whether two matchings differ in nothing but their causes, others and diffs.
 pub spec fn have_same_fates(now: Matching, was: Matching) -> Bool {
-  now.sent.size == was.sent.size
-    and now.received.size == was.received.size
-    and (every i in 0..now.sent.size {
-      match (now.sent[i], was.sent[i]) {
-        (:dropped(a), :dropped(b)) => a.cycle == b.cycle and a.payload == b.payload
-        (a, b) => a == b
-      }
-    })
-    and (every i in 0..now.received.size {
-      match (now.received[i], was.received[i]) {
-        (:duplicated(a), :duplicated(b)) => a.cycle == b.cycle and a.payload == b.payload
-        (a, b) => a == b
-      }
-    })
+  are_same_fates(now.sent, was.sent) and are_same_fates(now.received, was.received)
+}
+
+spec fn are_same_fates<F: Fate + Equal>(now: [F], was: [F]) -> Bool {
+  now.size == was.size and every i in 0..now.size {
+    match (now[i].view(), was[i].view()) {
+      (:unmatched(a), :unmatched(b)) => a.cycle == b.cycle and a.payload == b.payload
+      else => now[i] == was[i]
+    }
+  }
 }
 
 // Giving causes keeps all that's known of a matching.

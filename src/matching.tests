@@ -8,17 +8,16 @@ fn beats(letters: Str) -> List<Beat> {
 // Shows both sides, with the beats that aren't matched in capitals.
 fn shown(sent: Str, received: Str) -> Text {
   found = match_beats(beats(sent), beats(received))
-  left = found.sent.map(fate => match fate {
+  "{shown_side(found.sent)}/{shown_side(found.received)}"
+}
+
+fn shown_side(fates: [any Fate]) -> Text {
+  letters = fates.map(fate => match fate.view() {
     :matched(it) => copy it.payload
-    :dropped(it) => it.payload.upper_ascii()
+    :unmatched(it) => it.payload.upper_ascii()
   })
 
-  right = found.received.map(fate => match fate {
-    :matched(it) => copy it.payload
-    :duplicated(it) => it.payload.upper_ascii()
-  })
-
-  "{left.join("")}/{right.join("")}"
+  letters.join("")
 }
 
 test "a lost beat is dropped, and a repeated one is duplicated" {

@@ -5,7 +5,7 @@ import ./bad_bits { BadBit }
 import ./causes { CauseCounts }
 import ./diffs
 import ./handshake { PayloadChange, Withdrawal }
-import ./matching { Cause, Matching, Received, Sent, Unmatched }
+import ./matching { Cause, Fate, Matching }
 import ./textbook
 import ./traces { Cycle }
 
