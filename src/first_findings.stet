@@ -87,17 +87,23 @@ fn first_ten(side: Side, beats: Matching, flags: Flags) -> List<Finding> {
     .map(place => shortened(finding_at(place, side, beats, flags)))
 }
 
-// Whether the payloads differ in one of the 32 places that they show. They end with the three bytes
-// of a `…` just when there's a highest bit.
+// Whether the payloads differ in one of the 32 places that they show.
 spec fn shows_a_difference(it: Finding) -> Bool {
-  tail = if it.highest_bit is none { 0 } else { 3 }
-  it.payload is some(a) and it.other_payload is some(b) and any place in 0..32 {
-    diffs.padded(a, tail + place) != diffs.padded(b, tail + place)
-  }
+  (some(a), some(b)) = (it.payload, it.other_payload) else return false
+  if it.highest_bit is none { return differ_in_last_32(a, b) }
+
+  // A finding with a highest bit has a `…` after those places.
+  a.bytes.strip_suffix("…") is some(a_digits)
+    and b.bytes.strip_suffix("…") is some(b_digits)
+    and differ_in_last_32(a_digits, b_digits)
 }
 
-// Shows the same places of both payloads and of their diff. They're the lowest ones that still have
-// the diff's first digit.
+spec fn differ_in_last_32(a: [u8], b: [u8]) -> Bool {
+  any place in 0..32 { diffs.padded(a, place) != diffs.padded(b, place) }
+}
+
+// Shows the same places of both payloads and of their diff. They're the last ones, unless the diff
+// is too wide for those, and then they begin at its first digit.
 fn shortened(whole: Finding) -> Finding {
   // However wide they are, payloads that differ are never shown as the same.
   claim if whole.payload is some(a)
@@ -108,28 +114,36 @@ fn shortened(whole: Finding) -> Finding {
   }
 
   diff = whole.diff else ""
-  lowest = max(diff.size - max_shown_digits, 0)
-  Finding {
-    ..whole,
-    payload: whole.payload.map(it => excerpt(it, lowest)),
-    other_payload: whole.other_payload.map(it => excerpt(it, lowest)),
-    diff: whole.diff.map(it => excerpt(it, lowest)),
-    highest_bit: if lowest > 0 { diffs.highest_bit(diff) } else { none },
+  if diff.size <= max_shown_digits {
+    Finding { ..with_digits_cut(whole, digits => last_digits(digits)), highest_bit: none }
+  } else {
+    lowest = diff.size - max_shown_digits
+    shown = with_digits_cut(whole, digits => excerpt(digits, lowest) + "…")
+    Finding { ..shown, highest_bit: diffs.highest_bit(diff) }
   }
 }
 
-// The digits from place `lowest` up, with `…` at each end where any are left out.
-fn excerpt(digits: Str, lowest: Size) -> Text {
-  spec tail = if lowest == 0 { 0 } else { 3 }
-  claim every place in 0..32 {
-    diffs.padded(result, tail + place) == diffs.padded(digits, lowest + place)
+fn with_digits_cut(whole: Finding, cut: fn(Str) -> Text) -> Finding {
+  Finding {
+    ..whole,
+    payload: whole.payload.map(it => cut(it)),
+    other_payload: whole.other_payload.map(it => cut(it)),
+    diff: whole.diff.map(it => cut(it)),
   }
+}
 
-  if lowest == 0 and digits.size <= max_shown_digits { return digits }
+fn last_digits(digits: Str) -> Text {
+  if digits.size <= max_shown_digits { digits } else { excerpt(digits, 0) }
+}
+
+// The 32 digits from place `lowest` up, padded with zeros, after a `…` if there are higher ones.
+fn excerpt(digits: Str, lowest: Size) -> Text {
+  claim every place in 0..32 {
+    diffs.padded(result, place) == diffs.padded(digits, lowest + place)
+  }
 
   end = lowest + max_shown_digits
   var shown: Text = if digits.size > end { "…" } else { "" }
   for place in reverse lowest..end { shown.push(diffs.digit_at(digits, place)) }
-  if lowest > 0 { shown.add("…") }
   shown
 }
