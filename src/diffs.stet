@@ -34,7 +34,7 @@ pub spec fn is_diff(diff: [u8], a: [u8], b: [u8]) -> Bool {
 
   (every place: Size {
     is_mark(padded(diff, place), padded(a, place), padded(b, place))
-  }) and (diff.size <= 1 or padded(a, diff.size - 1) != padded(b, diff.size - 1))
+  }) and (diff.size <= 1 or marks_a_difference(diff, a, b))
 }
 
 // Whether the payloads differ at the place of the diff's first digit.

@@ -31,15 +31,15 @@ const audit_limits = tasks.Limits { cpu: :total(2m) }
 // An audit is in the queue at most once, so the store fills up before this does.
 const queue_capacity = 1 << 40
 
-locked port Waiting = work_queue.Queue<AuditKey, ()>
+locked port AuditQueue = work_queue.Queue<AuditKey, ()>
 
 pub fn add_background_work(edit router: http.Router<Text>) {
   database.background(edit router, operator => {
-    with Waiting = work_queue.new(queue_capacity) {
+    with AuditQueue = work_queue.new(queue_capacity) {
       _ = tasks.all(
         () => hand_over_queued(),
         () => tasks.each_index(worker_count, _ => {
-          work_queue.worker(Waiting, key => work_on(operator, key))
+          work_queue.worker(AuditQueue, key => work_on(operator, key))
         }),
       )
     }
@@ -57,7 +57,7 @@ fn hand_over_queued() {
     (engineer, id) = key
     next_tenant = tenants.size + 1
     runtime.set_tenant(tenants.get_or_insert(engineer, next_tenant))
-    work_queue.add(Waiting, key)
+    work_queue.add(AuditQueue, key)
     last_id = id
   }
 }
@@ -66,7 +66,7 @@ fn hand_over_queued() {
 fn work_on(operator: Operator, key: AuditKey) {
   finish(operator, key) catch e {
     Log.line("audit {key.1} will be tried again: {e}")
-    if tasks.sleep(retry_wait) is :woke { work_queue.add(Waiting, key) }
+    if tasks.sleep(retry_wait) is :woke { work_queue.add(AuditQueue, key) }
   }
 }
 
