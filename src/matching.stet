@@ -30,12 +30,16 @@ pub Received is Json { tag = :member("status") }
 
 pub data Matching { sent: List<Sent>, received: List<Received> }
 
+// What became of a beat, on either side. Claims rely on `view` as the code does, so it has its own.
 pub trait Fate { view(self) -> FateView }
 
 pub type FateView = matched(read Match) | unmatched(read Unmatched)
 
 pub Sent is Fate {
   fn view(self) -> FateView {
+    claim if self is :matched(it) { result is :matched(seen) and seen == it }
+    claim if self is :dropped(it) { result is :unmatched(seen) and seen == it }
+
     match self {
       :matched(it) => :matched(it)
       :dropped(it) => :unmatched(it)
@@ -45,6 +49,9 @@ pub Sent is Fate {
 
 pub Received is Fate {
   fn view(self) -> FateView {
+    claim if self is :matched(it) { result is :matched(seen) and seen == it }
+    claim if self is :duplicated(it) { result is :unmatched(seen) and seen == it }
+
     match self {
       :matched(it) => :matched(it)
       :duplicated(it) => :unmatched(it)
