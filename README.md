@@ -254,11 +254,12 @@ and a leading `0x` exactly when the trace is prefixed. Then, for any two traces:
   A matched beat follows a lost beat, and none follows a trailing one. A repeated beat has the
   payload of one of the 8 before it.
 - Reordered and corrupted beats, and no others, come in pairs that name each other. A reordered pair
-  has equal payloads. Only a corrupted pair has a diff, and that's right in every digit.
+  has equal payloads. A beat has a diff exactly when it's corrupted, and every digit of it is right.
 - The list that the findings file is written from has each of a side's findings once, in order of
   cycle and with a payload change first within a cycle, and nothing else. The summary shows each
   side's earliest ten, once each. In both, only a finding's side, cycle and fault are proved.
 - If two payloads differ at their diff's first digit, they still differ once they're cut to 32.
+  It's only tested that a first finding gives that step the right payloads and diff.
 
 The proofs don't show that an audit ends in time or without a panic, and they stop before its report
 becomes JSON, CSV or a page.
